@@ -1,0 +1,3 @@
+// Time in the mesh is counted in ticks. A node's clock never runs backward, even over a restart,
+// so a node can stamp what it says with the time. Stamps from different nodes are never compared.
+pub type Tick = Size

@@ -1,0 +1,165 @@
+// How one node finds its place in the spanning tree, from nothing but its neighbors' adverts.
+import ./address { Address, Branch, NodeId }
+import ./ticks { Tick }
+
+// A node advertises whenever it has news, and at least this often.
+const advert_period = 10
+
+// Nobody is told of a fault. A neighbor that has been silent for longer than this is forgotten.
+const max_silence = 40
+
+pub data Position {
+  address: Address,
+  parent: NodeId?,
+  // The stamp of the latest advert from the root that has come down the tree this far.
+  beat: Tick,
+}
+
+// What a node broadcasts on all of its links.
+pub data Advert {
+  stamp: Tick,
+  position: Position,
+  // The number that each neighbor appends, should it take the sender as its parent.
+  branches: Map<NodeId, Branch>,
+}
+
+pub data Neighbor {
+  position: Position,
+  stamp: Tick,
+  heard_at: Tick,
+  // The number that we gave it.
+  branch: Branch,
+  // The number that it gave us. It has none until it hears us, so a parent's link works both ways.
+  offer: Branch?,
+}
+
+// The best place that a node has held under some root.
+data Rank { beat: Tick, depth: Size }
+
+pub type Tree {
+  pub readonly id: NodeId,
+  pub readonly position: Position,
+  pub readonly neighbors: Map<NodeId, Neighbor> = Map(),
+  ranks: Map<NodeId, Rank> = Map(),
+  advert_due: Tick = 0,
+}
+  // No two neighbors hold the same branch number.
+  claim every a, first in @neighbors {
+    every b, second in @neighbors { a == b or first.branch != second.branch }
+  }
+
+// A node starts as the root of a tree of its own.
+pub fn Tree.new(id: NodeId) -> Tree {
+  claim result.id == id
+
+  Tree { id, position: Position { address: Address { root: id }, parent: none, beat: 0 } }
+}
+
+pub fn Tree.hear(edit self, sender: NodeId, advert: Advert, now: Tick) {
+  known: read Neighbor? = @neighbors.get(sender)
+  if known is some(earlier) and advert.stamp < earlier.stamp { return }  // It was overtaken.
+  if known is none { @advert_due = now }
+
+  branch = known?.branch else free_branch(@neighbors)
+  @neighbors[sender] = Neighbor {
+    position: advert.position,
+    stamp: advert.stamp,
+    heard_at: now,
+    branch,
+    offer: advert.branches.get(@id),
+  }
+}
+
+// Reusing the lowest number keeps addresses short. It's also how a newcomer inherits an address.
+fn free_branch(neighbors: Map<NodeId, Neighbor>) -> Branch {
+  claim every _, neighbor in neighbors { neighbor.branch != result }
+
+  taken = Set.of(neighbors.values().map(neighbor => neighbor.branch))
+  var branch: Branch = 1
+  while taken.has(branch) { branch += 1 }
+  branch
+}
+
+// Whether following a neighbor is sure not to close a loop. A descendant only has beats that came
+// through us, and is deeper than we were, so it never passes. A dead root sends no new beats, so
+// its tree can't grow back once it starts to fall apart. This is the feasibility rule of Babel.
+fn Tree.is_feasible(self, position: Position) -> Bool {
+  rank = @ranks.get(position.address.root) else return true
+  position.beat > rank.beat
+    or (position.beat == rank.beat and position.address.depth() < rank.depth)
+}
+
+// Prefers the lowest root, then the shallowest parent, and then not to move.
+fn Tree.best_parent(self) -> NodeId? {
+  claim if result is some(id) { @neighbors.has(id) and @neighbors[id].offer is not none }
+
+  var best: (NodeId, Size, Bool, NodeId)? = none
+  for id, neighbor in @neighbors {
+    address = neighbor.position.address
+    if neighbor.offer is none or address.root >= @id { continue }
+    if not @is_feasible(neighbor.position) { continue }
+
+    preference = (address.root, address.depth(), @position.parent != id, id)
+    if best is not some(so_far) or preference < so_far { best = preference }
+  }
+
+  (try best).3
+}
+
+// Forgets silent neighbors and chooses a parent. Returns an advert, if it's time to send one.
+pub fn Tree.tick(edit self, now: Tick) -> Advert? {
+  // A root has the empty path. Any other node has its parent's address, and the number it was
+  // given.
+  claim match @position.parent {
+    none => @position.address == Address { root: @id }
+    some(id) => @neighbors.get(id) is some(parent)
+      and parent.offer is some(branch)
+      and @position.address == parent.position.address.child(branch)
+  }
+
+  // Neighbors are told the true position, and are told of every change.
+  claim if result is some(advert) {
+    advert.position == @position
+  } else {
+    @position == old @position
+  }
+
+  @neighbors.retain((_, neighbor) => now - neighbor.heard_at <= max_silence)
+
+  is_due = now >= @advert_due
+  position = if @best_parent() is some(id) {
+    @position_below(id)
+  } else {
+    Position {
+      address: Address { root: @id },
+      parent: none,
+      beat: if is_due or @position.parent is not none { now } else { @position.beat },
+    }
+  }
+
+  if not is_due and position == @position { return none }
+
+  @position = position
+  @record_rank()
+  @advert_due = now + advert_period
+  branches = Map.of_pairs(@neighbors.map((id, neighbor) => (id, neighbor.branch)))
+  Advert { stamp: now, position: @position, branches }
+}
+
+fn Tree.position_below(self, id: NodeId) -> Position {
+  parent = @neighbors[id]
+  branch = parent.offer else panic("a neighbor is only chosen once it has offered a branch")
+  Position {
+    address: parent.position.address.child(branch),
+    parent: id,
+    beat: parent.position.beat,
+  }
+}
+
+// Only the ranks for this root and for better ones, which were lost, have to be kept. So they grow
+// with the number of roots that have failed, and not with the network.
+fn Tree.record_rank(edit self) {
+  root = @position.address.root
+  @ranks.retain((other, _) => other < root)
+  @ranks[root] = Rank { beat: @position.beat, depth: @position.address.depth() }
+}
