@@ -1,0 +1,136 @@
+// What one node knows of its correspondents: where they are, which packets wait for them, and
+// whether they've heard that it moved.
+import ./address { Address, NodeId }
+import ./ticks { Tick }
+
+// A packet waits this long for an address, and a correspondent is remembered this long after the
+// last packet to or from it.
+const patience = 600
+
+// The wait for an answer doubles from the first of these to the second.
+const first_wait = 20
+const longest_wait = 160
+
+pub type PacketId = distinct Size
+
+// A node's own word on where it is. `since` is when it took that address, by its own clock.
+pub data Card { id: NodeId, address: Address, since: Tick }
+
+pub data Waiting { packet: PacketId, since: Tick }
+pub data Retry { at: Tick, wait: Size }
+
+pub data Contact {
+  card: Card? = none,
+  // A packet to the card's address has bounced.
+  is_stale: Bool = false,
+  // We've moved, and it hasn't yet confirmed the new address.
+  is_owed_notice: Bool = false,
+  waiting: Deque<Waiting> = Deque(),
+  // This is set while a notice or a lookup is unanswered.
+  retry: Retry? = none,
+  used_at: Tick,
+}
+
+// What the node has to do for a correspondent.
+pub type Task = send(PacketId, Card) | give_up(PacketId) | notify(Card) | look_up(NodeId)
+
+pub type Contacts { pub readonly by_id: Map<NodeId, Contact> = Map() }
+
+pub fn Contacts.new() -> Contacts { Contacts {} }
+
+// Makes a node a correspondent, or keeps it one.
+pub fn Contacts.keep(edit self, id: NodeId, now: Tick) {
+  @by_id.get_or_insert(id, Contact { used_at: now }).used_at = now
+}
+
+pub fn Contacts.queue(edit self, recipient: NodeId, packet: PacketId, now: Tick) {
+  @keep(recipient, now)
+  @by_id[recipient].waiting.push_back(Waiting { packet, since: now })
+}
+
+// Records where a correspondent is, and returns whether that's news.
+pub fn Contacts.learn(edit self, card: Card) -> Bool {
+  // A late card never replaces a newer one, and any other is believed.
+  claim if (old @by_id).get(card.id) is some(before) {
+    is_late = before.card is some(held) and card.since < held.since
+    @by_id.get(card.id) is some(after) and after.card == if is_late { before.card } else { card }
+  }
+
+  edit contact = @by_id.get(card.id) else return false
+  if contact.card is some(held) and card.since < held.since { return false }
+
+  is_news = contact.card?.address != card.address
+  contact.card = card
+  contact.is_stale = false
+  if is_news { contact.retry = none }  // A notice that went to the old address can go again.
+  is_news
+}
+
+// Stops using an address from which a packet has bounced.
+pub fn Contacts.doubt(edit self, id: NodeId, address: Address) {
+  edit contact = @by_id.get(id) else return
+  if contact.card?.address == address { contact.is_stale = true }
+}
+
+pub fn Contacts.owe_notices(edit self) {
+  claim every id, _ in old @by_id { @by_id.get(id) is some(contact) and contact.is_owed_notice }
+
+  for _, edit contact in @by_id {
+    contact.is_owed_notice = true
+    contact.retry = none
+  }
+}
+
+// The correspondent has confirmed our current address.
+pub fn Contacts.confirm(edit self, id: NodeId) {
+  edit contact = @by_id.get(id) else return
+  contact.is_owed_notice = false
+}
+
+// Returns what's due at a node that's under `root`.
+pub fn Contacts.tick(edit self, root: NodeId, now: Tick) -> List<Task> {
+  var tasks = List<Task>()
+  for id, edit contact in @by_id {
+    contact.release_packets(root, now, edit tasks)
+    contact.ask(id, root, now, edit tasks)
+  }
+
+  // Any packet that waited for one of these is at least as old, so it has just been given up.
+  @by_id.retain((_, contact) => now - contact.used_at < patience)
+  tasks
+}
+
+fn Contact.usable_card(self, root: NodeId) -> read Card? {
+  if @card is some(card) and card.address.root == root and not @is_stale { card } else { none }
+}
+
+fn Contact.release_packets(edit self, root: NodeId, now: Tick, edit tasks: List<Task>) {
+  if @usable_card(root) is some(card) {
+    for waiting in @waiting { tasks.push(:send(waiting.packet, card)) }
+    @waiting.clear()
+  }
+
+  while @waiting.first() is some(oldest) and now - oldest.since >= patience {
+    tasks.push(:give_up(oldest.packet))
+    @waiting.pop_front()
+  }
+}
+
+// A notice goes straight to the correspondent at first. If that isn't answered, the correspondent
+// may have moved too, so we look it up. A lookup carries our card, and serves as the notice.
+fn Contact.ask(edit self, id: NodeId, root: NodeId, now: Tick, edit tasks: List<Task>) {
+  if not @is_owed_notice and @waiting.is_empty() {
+    @retry = none
+    return
+  }
+
+  if @retry is some(retry) {
+    if now < retry.at { return }
+    tasks.push(:look_up(id))
+    wait = min(2 * retry.wait, longest_wait)
+    @retry = Retry { at: now + wait, wait }
+  } else {
+    tasks.push(if @usable_card(root) is some(card) { :notify(card) } else { :look_up(id) })
+    @retry = Retry { at: now + first_wait, wait: first_wait }
+  }
+}

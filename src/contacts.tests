@@ -1,0 +1,86 @@
+const root = NodeId(0)
+const friend = NodeId(3)
+const packet = PacketId(1)
+
+fn card(branch: u8, since: Tick = 0) -> Card {
+  Card { id: friend, address: Address { root, path: [Int(branch)] }, since }
+}
+
+fn knowing_friend() -> Contacts {
+  var contacts = Contacts.new()
+  contacts.keep(friend, 0)
+  _ = contacts.learn(card(1))
+  contacts
+}
+
+test "a packet waits for a lookup, and leaves once" {
+  var contacts = Contacts.new()
+  contacts.queue(friend, packet, 0)
+  expect contacts.tick(root, 0) == [:look_up(friend)]
+  expect contacts.learn(card(1))
+  expect contacts.tick(root, 1) == [:send(packet, card(1))]
+  expect contacts.tick(root, 50) == []
+}
+
+test "lookups back off, and at last the packet and the correspondent are given up" {
+  var contacts = Contacts.new(), lookups = List<Tick>(), given_up = List<Tick>()
+  contacts.queue(friend, packet, 0)
+  for now in 0..1000 {
+    tasks = contacts.tick(root, now)
+    if tasks.has(:look_up(friend)) { lookups.push(now) }
+    if tasks.has(:give_up(packet)) { given_up.push(now) }
+  }
+
+  expect lookups == [0, 20, 60, 140, 300, 460]
+  expect given_up == [600] and contacts.by_id.is_empty()
+}
+
+test "a stranger's card isn't kept" {
+  var contacts = Contacts.new()
+  expect not contacts.learn(card(1)) and contacts.by_id.is_empty()
+}
+
+test "a late card is ignored" {
+  var contacts = knowing_friend()
+  expect contacts.learn(card(3, since: 9))
+  expect not contacts.learn(card(2, since: 5))
+  contacts.queue(friend, packet, 10)
+  expect contacts.tick(root, 10) == [:send(packet, card(3, since: 9))]
+}
+
+test "an address under another root isn't used" {
+  var contacts = knowing_friend()
+  contacts.queue(friend, packet, 0)
+  expect contacts.tick(NodeId(1), 0) == [:look_up(friend)]
+}
+
+test "a bounce only casts doubt on the address that it names" {
+  var contacts = knowing_friend()
+  contacts.doubt(friend, card(2).address)
+  contacts.queue(friend, packet, 0)
+  expect contacts.tick(root, 0) == [:send(packet, card(1))]
+
+  contacts.doubt(friend, card(1).address)
+  contacts.queue(friend, packet, 1)
+  expect contacts.tick(root, 1) == [:look_up(friend)]
+  expect not contacts.learn(card(1))
+  expect contacts.tick(root, 2) == [:send(packet, card(1))]
+}
+
+test "a notice is repeated as a lookup until it's confirmed" {
+  var contacts = knowing_friend()
+  contacts.owe_notices()
+  expect contacts.tick(root, 0) == [:notify(card(1))]
+  expect contacts.tick(root, 19) == []
+  expect contacts.tick(root, 20) == [:look_up(friend)]
+  contacts.confirm(friend)
+  expect contacts.tick(root, 60) == []
+}
+
+test "a notice follows a correspondent that has moved too" {
+  var contacts = knowing_friend()
+  contacts.owe_notices()
+  expect contacts.tick(root, 0) == [:notify(card(1))]
+  expect contacts.learn(card(2, since: 1))
+  expect contacts.tick(root, 2) == [:notify(card(2, since: 1))]
+}
