@@ -1,0 +1,206 @@
+// The rules that each node follows. A node sees only its own state and the messages that reach it,
+// and leaves what it wants done in its outbox.
+import ./address { Address, NodeId, distance }
+import ./contacts { Card, Contacts, PacketId }
+import ./routing { Drop, Header, decide, is_progress }
+import ./ticks { Tick }
+import ./tree { Advert, Tree }
+
+pub type Body =
+  | traffic(PacketId)
+  | notice                   // The sender has moved.
+  | confirmation(Tick)       // It has seen the recipient's card with this stamp.
+  | bounce(NodeId, Address)  // Traffic for this node, at this address, was dropped.
+
+// Every packet carries its sender's card, so that it can be answered.
+pub data Packet { header: Header, sender: Card, body: Body }
+
+// A search for a node, which spreads along the tree. It has come `hops` links from the asker.
+pub data Lookup { wanted: NodeId, asker: Frozen<Card>, hops: Size }
+
+pub type Message = advert(Frozen<Advert>) | packet(Packet) | lookup(Lookup)
+
+pub type Action =
+  | broadcast(Advert)
+  | transmit(to: NodeId, Message)
+  | deliver(PacketId, Header)
+  // The rest only tell an observer what happened.
+  | departed(PacketId, tree_distance: Size)
+  | dropped(PacketId, Header, Drop)
+  | gave_up(PacketId)
+  | moved(from: Address, to: Address)
+  | learned(Card)
+
+pub type Node {
+  pub readonly tree: Tree,
+  pub readonly contacts: Contacts,
+  moved_at: Tick,
+  outbox: List<Action> = [],
+}
+  // Whatever address a node has come to hold, it only delivers what's meant for it.
+  claim every action in @outbox {
+    if action is :deliver(_, header) { header.recipient == @tree.id }
+  }
+
+pub fn Node.new(id: NodeId, now: Tick) -> Node {
+  Node { tree: Tree.new(id), contacts: Contacts.new(), moved_at: now }
+}
+
+pub fn Node.take_actions(edit self) -> List<Action> {
+  claim result == old @outbox
+
+  replace(edit @outbox, [])
+}
+
+// The packet leaves on the first tick at which the recipient's address is known.
+pub fn Node.send(edit self, recipient: NodeId, packet: PacketId, now: Tick) {
+  @contacts.queue(recipient, packet, now)
+}
+
+pub fn Node.receive(edit self, neighbor: NodeId, take message: Message, now: Tick) {
+  match take message {
+    :advert(advert) => @tree.hear(neighbor, advert, now)
+    :packet(packet) => @route(packet, now)
+    :lookup(lookup) => @receive_lookup(neighbor, lookup, now)
+  }
+}
+
+// This is called once a tick, after that tick's messages have been received.
+pub fn Node.tick(edit self, now: Tick) {
+  @update_position(now)
+  for task in @contacts.tick(@tree.position.address.root, now) {
+    match task {
+      :send(packet, card) => @depart(packet, card, now)
+      :give_up(packet) => @outbox.push(:gave_up(packet))
+      :notify(card) => @route(@packet_for(card, :notice), now)
+      :look_up(wanted) => @spread(Lookup { wanted, asker: Frozen.of(@card()), hops: 0 }, none)
+    }
+  }
+}
+
+fn Node.update_position(edit self, now: Tick) {
+  // A node that moves owes a notice to every correspondent.
+  claim if @tree.position.address != old @tree.position.address {
+    every id, _ in old @contacts.by_id {
+      @contacts.by_id.get(id) is some(contact) and contact.is_owed_notice
+    }
+  }
+
+  before = @tree.position.address
+  advert = @tree.tick(now) else return
+  @outbox.push(:broadcast(advert))
+  if @tree.position.address == before { return }
+
+  @moved_at = now
+  @contacts.owe_notices()
+  @outbox.push(:moved(before, @tree.position.address))
+}
+
+fn Node.card(self) -> Card {
+  Card { id: @tree.id, address: @tree.position.address, since: @moved_at }
+}
+
+fn Node.packet_for(self, card: Card, take body: Body) -> Packet {
+  Packet { header: Header { recipient: card.id, destination: card.address }, sender: @card(), body }
+}
+
+fn Node.depart(edit self, packet: PacketId, card: Card, now: Tick) {
+  if card.address.root != @tree.position.address.root {
+    panic("a packet is only released to an address under this node's root")
+  }
+
+  @outbox.push(:departed(packet, distance(@tree.position.address, card.address)))
+  @route(@packet_for(card, :traffic(packet)), now)
+}
+
+// Handles a packet, and then the answer that it calls for, if any.
+fn Node.route(edit self, take packet: Packet, now: Tick) {
+  var next: Packet? = packet
+  while next.take() is some(current) { next = @handle(current, now) }
+}
+
+fn Node.handle(edit self, packet: Packet, now: Tick) -> Packet? {
+  // A packet only goes to a neighbor that's strictly nearer, and carries that distance as its new
+  // limit. So the limit falls at every hop.
+  claim every at in (old @outbox).size..@outbox.size {
+    if @outbox[at] is :transmit(to, :packet(sent)) {
+      @tree.neighbors.get(to) is some(neighbor)
+        and is_progress(@tree, packet.header, neighbor)
+        and sent.header.limit == distance(neighbor.position.address, packet.header.destination)
+        and sent.header.destination == packet.header.destination
+        and sent.header.recipient == packet.header.recipient
+    }
+  }
+
+  match decide(@tree, packet.header) {
+    :accept => @accept(packet, now)
+    :forward(hop) => {
+      header = Header { ..packet.header, limit: hop.distance }
+      @outbox.push(:transmit(hop.neighbor, :packet(Packet { ..packet, header })))
+      none
+    }
+    :drop(reason) => {
+      // Only traffic bounces. A notice is retried by its sender, and so is a lookup.
+      :traffic(id) = packet.body else return none
+      @outbox.push(:dropped(id, packet.header, reason))
+      @packet_for(packet.sender, :bounce(packet.header.recipient, packet.header.destination))
+    }
+  }
+}
+
+fn Node.accept(edit self, packet: Packet, now: Tick) -> Packet? {
+  proved require packet.header.recipient == @tree.id
+
+  sender = packet.sender
+  match packet.body {
+    :traffic(id) => {
+      @contacts.keep(sender.id, now)
+      @outbox.push(:deliver(id, packet.header))
+    }
+    :notice => return @confirm(sender)
+    :confirmation(stamp) => if stamp == @moved_at { @contacts.confirm(sender.id) }
+    :bounce(recipient, address) => @contacts.doubt(recipient, address)
+  }
+
+  @learn(sender)
+  none
+}
+
+fn Node.learn(edit self, card: Card) {
+  if @contacts.learn(card) { @outbox.push(:learned(card)) }
+}
+
+// Takes note of a card, and returns the answer, which carries our own.
+fn Node.confirm(edit self, card: Card) -> Packet {
+  @learn(card)
+  @packet_for(card, :confirmation(card.since))
+}
+
+fn Node.receive_lookup(edit self, neighbor: NodeId, lookup: Lookup, now: Tick) {
+  if lookup.wanted == @tree.id {
+    answer = @confirm(lookup.asker)
+    @route(answer, now)
+    return
+  }
+
+  // Each hop has to lead one link farther from the asker. So a lookup dies out even while the tree
+  // is changing, and no node has to remember having seen it.
+  own = @tree.position.address
+  origin = lookup.asker.address
+  if own.root == origin.root and distance(own, origin) == lookup.hops and @is_tree_link(neighbor) {
+    @spread(lookup, neighbor)
+  }
+}
+
+fn Node.spread(edit self, lookup: Lookup, came_from: NodeId?) {
+  for id, _ in @tree.neighbors {
+    if came_from != id and @is_tree_link(id) {
+      @outbox.push(:transmit(id, :lookup(Lookup { ..lookup, hops: lookup.hops + 1 })))
+    }
+  }
+}
+
+fn Node.is_tree_link(self, id: NodeId) -> Bool {
+  @tree.position.parent == id
+    or (@tree.neighbors.get(id) is some(neighbor) and neighbor.position.parent == @tree.id)
+}

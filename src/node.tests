@@ -1,0 +1,115 @@
+import ./address { Branch }
+import ./tree { Position }
+
+const parent = NodeId(0)
+const me = NodeId(5)
+const child = NodeId(6)
+const sibling = NodeId(7)
+const friend = NodeId(8)
+const id = PacketId(1)
+
+fn at(path: [Branch]) -> Address { Address { root: parent, path: copy path } }
+fn friend_card() -> Card { Card { id: friend, address: at([3]), since: 0 } }
+
+fn advert(path: [Branch], above: NodeId?, offer: Branch, now: Tick) -> Message {
+  position = Position { address: at(path), parent: above, beat: now }
+  :advert(Frozen.of(Advert { stamp: now, position, branches: Map.of_pairs([(me, offer)]) }))
+}
+
+// A node at 0.1, with a child at 0.1.2 and a side link to 0.2.
+fn sample_node() -> Node {
+  var node = Node.new(me, 0)
+  node.receive(parent, advert([], none, 1, 0), 0)
+  node.receive(child, advert([1, 2], me, 1, 0), 0)
+  node.receive(sibling, advert([2], parent, 1, 0), 0)
+  node.tick(1)
+  _ = node.take_actions()
+  node
+}
+
+fn from_friend(recipient: NodeId, path: [Branch], take body: Body) -> Message {
+  :packet(Packet {
+    header: Header { recipient, destination: at(path) },
+    sender: friend_card(),
+    body,
+  })
+}
+
+fn Node.take_packets(edit self) -> List<Body> {
+  @take_actions()
+    .filter_map(action => if action is :transmit(_, :packet(sent)) { sent.body } else { none })
+}
+
+fn Node.take_lookups(edit self) -> List<NodeId> {
+  @take_actions().filter_map(action => if action is :transmit(to, :lookup(_)) { to } else { none })
+}
+
+fn lookup(wanted: NodeId, hops: Size) -> Message {
+  :lookup(Lookup { wanted, asker: Frozen.of(friend_card()), hops })
+}
+
+test "the heir to an address refuses the last owner's packet, and bounces it" {
+  var node = sample_node()
+  node.receive(parent, from_friend(NodeId(99), [1], :traffic(id)), 2)
+  actions = node.take_actions()
+  expect actions.size == 2 and actions[0] is :dropped(_, _, :stale)
+  expect actions[1] is :transmit(_, :packet(sent)) and sent.body == :bounce(NodeId(99), at([1]))
+  expect node.contacts.by_id.is_empty()
+}
+
+test "the heir to an address doesn't confirm the last owner's notice" {
+  var node = sample_node()
+  node.receive(parent, from_friend(NodeId(99), [1], :notice), 2)
+  expect node.take_actions().is_empty()
+}
+
+test "a node that moves tells its correspondent, until the new address is confirmed" (
+  confirms_new_address: Bool,
+) {
+  var node = sample_node()
+  node.receive(parent, from_friend(me, [1], :traffic(id)), 2)
+  expect node.take_actions()[0] is :deliver(_, _)
+
+  node.receive(parent, advert([], none, 4, 3), 3)
+  node.tick(3)
+  expect node.take_packets() == [:notice]
+
+  stamp: Tick = if confirms_new_address { 3 } else { 1 }
+  node.receive(parent, from_friend(me, [4], :confirmation(stamp)), 5)
+  node.tick(23)
+  expect node.take_lookups().is_empty() == confirms_new_address
+}
+
+test "a lookup spreads along tree links, away from the asker" {
+  var node = sample_node()
+  node.receive(parent, lookup(NodeId(99), 2), 2)
+  expect node.take_lookups() == [child]
+}
+
+test "a lookup that has strayed from the tree goes no farther" {
+  var node = sample_node()
+  node.receive(parent, lookup(NodeId(99), 3), 2)
+  node.receive(sibling, lookup(NodeId(99), 2), 2)
+  expect node.take_actions().is_empty()
+}
+
+test "the node that's looked up answers" {
+  var node = sample_node()
+  node.receive(parent, lookup(me, 2), 2)
+  expect node.take_packets() == [:confirmation(0)]
+}
+
+test "after a bounce, the next packet waits for a lookup" {
+  var node = sample_node()
+  node.send(friend, id, 2)
+  node.receive(parent, from_friend(me, [1], :confirmation(1)), 2)
+  node.tick(2)
+  expect node.take_packets() == [:traffic(id)]
+
+  header = Header { recipient: me, destination: at([1]) }
+  heir = Card { ..friend_card(), id: NodeId(99) }
+  node.receive(parent, :packet(Packet { header, sender: heir, body: :bounce(friend, at([3])) }), 6)
+  node.send(friend, PacketId(2), 6)
+  node.tick(6)
+  expect node.take_lookups() == [parent, child]
+}
