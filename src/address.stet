@@ -1,7 +1,7 @@
 // Addresses, which are positions in a spanning tree, and the distance between two of them.
 
 // A node's identity. Unlike its address, this never changes or passes to another node.
-pub type NodeId = distinct Size
+pub type NodeId = distinct Int
 
 // The number that a parent gives to one of its neighbors.
 pub type Branch = Int where it >= 1
