@@ -1,0 +1,92 @@
+// Runs a scenario, and says how each packet ended and which way it went, in the order of sending.
+fn outcomes(text: Str) -> List<Text> {
+  plan = scenario.parse(text)
+  var simulation = Simulation.new(plan), finished = List<(PacketId, Text)>()
+  while not simulation.is_over() {
+    for entry in simulation.step() {
+      :finished(journey, outcome) = entry else continue
+      word = match outcome {
+        :dropped(reason, _) => "{reason.name}"
+        :lost(loss, _) => "{loss.name}"
+        else => "{outcome}"
+      }
+
+      route = journey.route.map(id => plan.names[Int(id)][..]).join(" ")
+      finished.push((journey.id, "{word}: {route}"))
+    }
+  }
+
+  finished.sorted_by(pair => pair.0).map(pair => pair.1)
+}
+
+const fork = "link r a\nlink r b\nlink a c\nlink b d\n"
+
+test "a side link shortens the path" {
+  expect outcomes("{fork}at 20 send c d\nend 50") == ["delivered: c a r b d"]
+  expect outcomes("{fork}link c d\nat 20 send c d\nend 50") == ["delivered: c d"]
+  expect outcomes("{fork}link c b\nat 20 send c d\nend 50") == ["delivered: c b d"]
+}
+
+test "a whole branch moves, and its correspondent follows it" {
+  text = "{fork}link a b\nlink r s\nat 20 send s c\nat 40 cut r a\nat 100 send s c\nend 110"
+  expect outcomes(text) == ["delivered: s r a c", "delivered: s r b a c"]
+}
+
+test "a newcomer inherits an address, and refuses its last owner's packet" {
+  text = """
+    link r a
+    link r old
+    at 20 send a old
+    at 30 crash old
+    at 90 link r new
+    at 120 send a old
+    at 130 send a new
+    end 150
+    """
+  expect outcomes(text) == ["delivered: a r old", "stale: a r new", "delivered: a r new"]
+}
+
+test "correspondents find each other again after the root dies" {
+  text = "{fork}link a b\nat 20 send c d\nat 40 crash r\nat 200 send c d\nat 200 send d c\nend 203"
+  expect outcomes(text) == ["delivered: c a b d", "delivered: c a b d", "delivered: d b a c"]
+}
+
+test "a node that restarts elsewhere tells nobody, so it's found after a bounce" {
+  text = """
+    {fork}at 20 send a d
+    at 40 crash d
+    at 40 cut b d
+    at 40 link c d
+    at 50 start d
+    at 200 send a d
+    at 220 send a d
+    end 250
+    """
+  expect outcomes(text) == ["delivered: a r b d", "dead_end: a r b", "delivered: a c d"]
+}
+
+test "a packet waits out a partition" {
+  text = "{fork}at 20 cut r b\nat 100 send c d\nat 200 link r b\nend 400"
+  expect outcomes(text) == ["delivered: c a r b d"]
+}
+
+test "each way of not arriving" {
+  known = "link a b\nat 10 send a b\n"
+  expect outcomes("{known}at 20 cut a b\nat 20 send a b\nend 30")[1] == "no_link: a"
+  expect outcomes("{known}at 20 send a b\nat 21 cut a b\nend 30")[1] == "no_link: a"
+  expect outcomes("{known}at 20 link a b loss 100\nat 20 send a b\nend 30")[1] == "noise: a"
+  expect outcomes("{known}at 20 crash b\nat 20 send a b\nend 30")[1] == "receiver_down: a"
+  expect outcomes("{known}at 20 crash a\nat 20 send a b\nend 30")[1] == "sender_down: a"
+  expect outcomes("{known}at 11 crash a\nend 30") == ["sender_down: a"]
+  expect outcomes("{known}crash b\nend 610") == ["no_address: a"]
+  expect outcomes("{known}crash b\nend 609") == ["unfinished: a"]
+}
+
+test "a packet outlives its sender" {
+  expect outcomes("link a b delay 5\nat 30 send a b\nat 42 crash a\nend 50") == ["delivered: a b"]
+}
+
+test "repeated traffic includes its last tick" {
+  expect outcomes("link a b\nat 10 send a b every 5 until 20\nend 30").size == 3
+  expect outcomes("link a b\nat 10 send a b every 5 until 19\nend 30").size == 2
+}
