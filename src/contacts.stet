@@ -11,7 +11,7 @@ const patience = 600
 const first_wait = 20
 const longest_wait = 160
 
-pub type PacketId = distinct Size
+pub type PacketId = distinct Int
 
 // A node's own word on where it is. `since` is when it took that address, by its own clock.
 pub data Card { id: NodeId, address: Address, since: Tick }

@@ -20,6 +20,8 @@ pub data Journey {
   departure: Departure? = none,
 }
 
+pub fn Journey.hops(self) -> Size { @route.size - 1 }
+
 pub type Outcome =
   | delivered
   | dropped(Drop, destination: Address)
