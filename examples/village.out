@@ -9,12 +9,12 @@
     3  well moves from forge.3 to mill.2.3
     3  farm moves from school.3 to barn.2.3
     4  farm moves from barn.2.3 to mill.1.2.3
+   25  farm learns that inn is at mill.2.2
+   25  farm learns that well is at mill.2.3
    27  inn learns that farm is at mill.1.2.3
    29  well learns that farm is at mill.1.2.3
    29  packet 1 from inn to farm arrives in 2 hops (shortest 2, tree 5): inn school farm
-   29  farm learns that inn is at mill.2.2
    34  packet 2 from well to farm arrives in 5 hops (shortest 4, tree 5): well forge mill barn school farm
-   34  farm learns that well is at mill.2.3
    40  * the link between barn and school is cut
    74  school moves from mill.1.2 to mill.2.2.2
    75  farm moves from mill.1.2.3 to mill.2.2.2.3

@@ -23,7 +23,7 @@ pub data Contact {
   card: Card? = none,
   // A packet to the card's address has bounced.
   is_stale: Bool = false,
-  // We've moved, and it hasn't yet confirmed the new address.
+  // It hasn't yet confirmed our current address.
   is_owed_notice: Bool = false,
   waiting: Deque<Waiting> = Deque(),
   // This is set while a notice or a lookup is unanswered.
@@ -38,9 +38,16 @@ pub type Contacts { pub readonly by_id: Map<NodeId, Contact> = Map() }
 
 pub fn Contacts.new() -> Contacts { Contacts {} }
 
-// Makes a node a correspondent, or keeps it one.
+// Makes a node a correspondent, or keeps it one. A new one is owed a notice, since it may hold an
+// address of ours from before we restarted or forgot it.
 pub fn Contacts.keep(edit self, id: NodeId, now: Tick) {
-  @by_id.get_or_insert(id, Contact { used_at: now }).used_at = now
+  @by_id.get_or_insert(id, Contact { is_owed_notice: true, used_at: now }).used_at = now
+}
+
+// A node that we answer is a correspondent from then on, and not just from its first packet. We
+// may move before that packet comes, and its notice may overtake that packet.
+pub fn Contacts.introduce(edit self, id: NodeId, now: Tick) {
+  if not @by_id.has(id) { @by_id[id] = Contact { used_at: now } }
 }
 
 pub fn Contacts.queue(edit self, recipient: NodeId, packet: PacketId, now: Tick) {

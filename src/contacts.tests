@@ -8,7 +8,7 @@ fn card(branch: u8, since: Tick = 0) -> Card {
 
 fn knowing_friend() -> Contacts {
   var contacts = Contacts.new()
-  contacts.keep(friend, 0)
+  contacts.introduce(friend, 0)
   _ = contacts.learn(card(1))
   contacts
 }
@@ -18,6 +18,7 @@ test "a packet waits for a lookup, and leaves once" {
   contacts.queue(friend, packet, 0)
   expect contacts.tick(root, 0) == [:look_up(friend)]
   expect contacts.learn(card(1))
+  contacts.confirm(friend)
   expect contacts.tick(root, 1) == [:send(packet, card(1))]
   expect contacts.tick(root, 50) == []
 }

@@ -157,7 +157,7 @@ fn Node.accept(edit self, packet: Packet, now: Tick) -> Packet? {
       @contacts.keep(sender.id, now)
       @outbox.push(:deliver(id, packet.header))
     }
-    :notice => return @confirm(sender)
+    :notice => return @confirm(sender, now)
     :confirmation(stamp) => if stamp == @moved_at { @contacts.confirm(sender.id) }
     :bounce(recipient, address) => @contacts.doubt(recipient, address)
   }
@@ -171,14 +171,15 @@ fn Node.learn(edit self, card: Card) {
 }
 
 // Takes note of a card, and returns the answer, which carries our own.
-fn Node.confirm(edit self, card: Card) -> Packet {
+fn Node.confirm(edit self, card: Card, now: Tick) -> Packet {
+  @contacts.introduce(card.id, now)
   @learn(card)
   @packet_for(card, :confirmation(card.since))
 }
 
 fn Node.receive_lookup(edit self, neighbor: NodeId, lookup: Lookup, now: Tick) {
   if lookup.wanted == @tree.id {
-    answer = @confirm(lookup.asker)
+    answer = @confirm(lookup.asker, now)
     @route(answer, now)
     return
   }

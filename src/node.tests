@@ -113,3 +113,27 @@ test "after a bounce, the next packet waits for a lookup" {
   node.tick(6)
   expect node.take_lookups() == [parent, child]
 }
+
+test "a node that moves just after answering a lookup tells the asker" {
+  var node = sample_node()
+  node.receive(parent, lookup(me, 2), 2)
+  node.receive(parent, advert([], none, 4, 3), 3)
+  node.tick(3)
+  expect node.take_packets() == [:confirmation(0), :notice]
+}
+
+test "a notice that overtakes the first packet isn't undone by it" {
+  var node = sample_node()
+  newer = Card { id: friend, address: at([9]), since: 1 }
+  header = Header { recipient: me, destination: at([1]) }
+  node.receive(parent, :packet(Packet { header, sender: newer, body: :notice }), 2)
+  node.receive(parent, from_friend(me, [1], :traffic(id)), 3)
+  expect node.contacts.by_id[friend].card == newer
+}
+
+test "a sender that this node doesn't remember is told where it is" {
+  var node = sample_node()
+  node.receive(parent, from_friend(me, [1, 2], :traffic(id)), 2)
+  node.tick(2)
+  expect node.take_packets() == [:notice]
+}
