@@ -34,16 +34,20 @@ pub type Action =
 pub type Node {
   pub readonly tree: Tree,
   pub readonly contacts: Contacts,
-  moved_at: Tick,
+  card: Card,
   outbox: List<Action> = [],
 }
+  // The card that a node hands out has its own id and its current address.
+  claim @card.id == @tree.id and @card.address == @tree.position.address
+
   // Whatever address a node has come to hold, it only delivers what's meant for it.
   claim every action in @outbox {
     if action is :deliver(_, header) { header.recipient == @tree.id }
   }
 
 pub fn Node.new(id: NodeId, now: Tick) -> Node {
-  Node { tree: Tree.new(id), contacts: Contacts.new(), moved_at: now }
+  card = Card { id, address: Address { root: id }, since: now }
+  Node { tree: Tree.new(id), contacts: Contacts.new(), card }
 }
 
 pub fn Node.take_actions(edit self) -> List<Action> {
@@ -73,7 +77,7 @@ pub fn Node.tick(edit self, now: Tick) {
       :send(packet, card) => @depart(packet, card, now)
       :give_up(packet) => @outbox.push(:gave_up(packet))
       :notify(card) => @route(@packet_for(card, :notice), now)
-      :look_up(wanted) => @spread(Lookup { wanted, asker: Frozen.of(@card()), hops: 0 }, none)
+      :look_up(wanted) => @spread(Lookup { wanted, asker: Frozen.of(copy @card), hops: 0 }, none)
     }
   }
 }
@@ -86,22 +90,17 @@ fn Node.update_position(edit self, now: Tick) {
     }
   }
 
-  before = @tree.position.address
   advert = @tree.tick(now) else return
   @outbox.push(:broadcast(advert))
-  if @tree.position.address == before { return }
+  if @tree.position.address == @card.address { return }
 
-  @moved_at = now
+  @outbox.push(:moved(@card.address, @tree.position.address))
+  @card = Card { id: @tree.id, address: @tree.position.address, since: now }
   @contacts.owe_notices()
-  @outbox.push(:moved(before, @tree.position.address))
-}
-
-fn Node.card(self) -> Card {
-  Card { id: @tree.id, address: @tree.position.address, since: @moved_at }
 }
 
 fn Node.packet_for(self, card: Card, take body: Body) -> Packet {
-  Packet { header: Header { recipient: card.id, destination: card.address }, sender: @card(), body }
+  Packet { header: Header { recipient: card.id, destination: card.address }, sender: @card, body }
 }
 
 fn Node.depart(edit self, packet: PacketId, card: Card, now: Tick) {
@@ -158,7 +157,7 @@ fn Node.accept(edit self, packet: Packet, now: Tick) -> Packet? {
       @outbox.push(:deliver(id, packet.header))
     }
     :notice => return @confirm(sender, now)
-    :confirmation(stamp) => if stamp == @moved_at { @contacts.confirm(sender.id) }
+    :confirmation(stamp) => if stamp == @card.since { @contacts.confirm(sender.id) }
     :bounce(recipient, address) => @contacts.doubt(recipient, address)
   }
 

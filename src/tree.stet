@@ -33,6 +33,8 @@ pub data Neighbor {
   offer: Branch?,
 }
 
+fn Neighbor.is_silent(self, now: Tick) -> Bool { now - @heard_at > max_silence }
+
 // The best place that a node has held under some root.
 data Rank { beat: Tick, depth: Size }
 
@@ -42,11 +44,26 @@ pub type Tree {
   pub readonly neighbors: Map<NodeId, Neighbor> = Map(),
   ranks: Map<NodeId, Rank> = Map(),
   advert_due: Tick = 0,
+  // The neighbors have changed since the parent was chosen.
+  should_review: Bool = false,
 }
+  claim @should_review or is_placed(@id, @position, @neighbors)
+
   // No two neighbors hold the same branch number.
   claim every a, first in @neighbors {
     every b, second in @neighbors { a == b or first.branch != second.branch }
   }
+
+// A root has the empty path. Any other node has its parent's address, and the number it was given.
+pub spec fn is_placed(id: NodeId, position: Position, neighbors: Map<NodeId, Neighbor>) -> Bool {
+  match position.parent {
+    none => position.address.root == id and position.address.path.is_empty()
+    some(parent_id) => neighbors.get(parent_id) is some(parent)
+      and parent.offer is some(branch)
+      and position.address.root == parent.position.address.root
+      and position.address.path == parent.position.address.path + [branch]
+  }
+}
 
 // A node starts as the root of a tree of its own.
 pub fn Tree.new(id: NodeId) -> Tree {
@@ -60,6 +77,7 @@ pub fn Tree.hear(edit self, sender: NodeId, advert: Advert, now: Tick) {
   if known is some(earlier) and advert.stamp < earlier.stamp { return }  // It was overtaken.
   if known is none { @advert_due = now }
 
+  @should_review = true
   branch = known?.branch else free_branch(@neighbors)
   @neighbors[sender] = Neighbor {
     position: advert.position,
@@ -108,14 +126,7 @@ fn Tree.best_parent(self) -> NodeId? {
 
 // Forgets silent neighbors and chooses a parent. Returns an advert, if it's time to send one.
 pub fn Tree.tick(edit self, now: Tick) -> Advert? {
-  // A root has the empty path. Any other node has its parent's address, and the number it was
-  // given.
-  claim match @position.parent {
-    none => @position.address == Address { root: @id }
-    some(id) => @neighbors.get(id) is some(parent)
-      and parent.offer is some(branch)
-      and @position.address == parent.position.address.child(branch)
-  }
+  claim is_placed(@id, @position, @neighbors)
 
   // Neighbors are told the true position, and are told of every change.
   claim if result is some(advert) {
@@ -124,9 +135,14 @@ pub fn Tree.tick(edit self, now: Tick) -> Advert? {
     @position == old @position
   }
 
-  @neighbors.retain((_, neighbor) => now - neighbor.heard_at <= max_silence)
+  if @neighbors.any((_, neighbor) => neighbor.is_silent(now)) {
+    @should_review = true
+    @neighbors.retain((_, neighbor) => not neighbor.is_silent(now))
+  }
 
   is_due = now >= @advert_due
+  if not is_due and not @should_review { return none }
+
   position = if @best_parent() is some(id) {
     @position_below(id)
   } else {
@@ -137,6 +153,7 @@ pub fn Tree.tick(edit self, now: Tick) -> Advert? {
     }
   }
 
+  @should_review = false
   if not is_due and position == @position { return none }
 
   @position = position
