@@ -1,0 +1,43 @@
+#!/bin/sh
+# Runs large meshes through the built program, $PROGRAM. In each, the root crashes between two
+# rounds of traffic, so every node renumbers and every correspondent has to be found again.
+set -eu
+
+expect_lines() {
+  file=$1
+  shift
+  for line in "$@"; do
+    grep -qxF -- "$line" "$file" || { echo "expected '$line' in:"; cat "$file"; exit 1; }
+  done
+}
+
+# A square grid, in which 20 nodes each send to one on the far side.
+grid() {
+  awk -v side="$1" 'BEGIN {
+    count = side * side
+    for (n = 0; n < count; n++) {
+      if ((n + 1) % side) print "link n" n, "n" n + 1
+      if (n + side < count) print "link n" n, "n" n + side
+    }
+    for (n = 1; n <= 20; n++) print "at 150 send n" n, "n" count - n, "every 550 until 700"
+    print "at 500 crash n0"
+    print "end 1000"
+  }'
+}
+
+# The tables are no larger with 2,500 nodes than with 100.
+for side in 10 50; do
+  grid $side | "$PROGRAM" --summary > report
+  expect_lines report 'Packets: 40' '  delivered: 40' '  most neighbors: 4' '  most correspondents: 1'
+  grep -q ', 1 root$' report
+done
+
+# On a ring, word of a dead root could chase itself around forever.
+awk 'BEGIN {
+  for (n = 0; n < 400; n++) print "link n" n, "n" (n + 1) % 400
+  print "at 300 send n5 n395 every 1300 until 1600"
+  print "at 400 crash n0"
+  print "end 3000"
+}' | "$PROGRAM" --summary > report
+expect_lines report '  delivered: 2' 'At the end: 400 nodes, 1 root' '  deepest address: 398' \
+  '  hops: 400 taken, 400 at best, 400 by the tree alone'
