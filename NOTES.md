@@ -3,7 +3,8 @@
 ## Open questions about the spec
 - **How does a sender first learn an address?** The spec doesn't say. Here it sends a lookup along
   the tree, which keeps tables small but costs a message for each node under the root.
-- **Is a refused or lost packet sent again?** Here it isn't, so each packet has one outcome.
+- **Is a refused or lost packet sent again?** Here it isn't, so each packet has one outcome. Links
+  don't retry either, so with heavy loss on a long path few packets or lookups get through.
 - **"Shortest possible" at which moment?** Here it's the fewest hops over the links and nodes that
   were up when the packet left its sender. A link that's added later may beat it.
 
@@ -17,3 +18,28 @@
 5. A node that moves tells its correspondents, and a late notice never replaces a newer address.
 6. Once faults stop, nodes that are connected settle on one tree, and can all reach each other.
 7. The report accounts for every packet exactly once, and its path lengths are true.
+
+## Other rules
+- A node advertises when its position changes, and at least every 10 ticks. It forgets a neighbor
+  after more than 40 ticks of silence, and gives that neighbor's number to the next newcomer.
+- A node changes parent for a better root or a shallower parent, and not for an equal one. It skips
+  a neighbor that could be its own descendant, so an orphan may be a root for a while.
+- Every node starts as its own root, and the moves that form the first tree count as address changes.
+  Starting again after a crash doesn't count as one.
+- A hop has to be nearer than this node, and nearer than the last hop believed this node to be. Ties
+  go to the neighbor that has been known longest.
+- A packet that meets its recipient on the way to an old address is accepted.
+- A refused or unroutable packet bounces, and its sender looks the recipient up before the next one.
+  A restarted node has forgotten its correspondents, so a packet to it may be lost before that.
+- A correspondent is a node that this one has sent to, accepted from or answered. It's forgotten 600
+  ticks after the last packet between them, or after the first answer if there was none.
+- A packet waits 600 ticks for an address. An unanswered notice or lookup is repeated as a lookup
+  after 20 ticks, and the wait doubles up to 160.
+- Each tick runs the scenario's events in the order of their lines, with repeated packets last, then
+  arrivals, then the nodes' timers. A message is lost if its link is cut when it leaves or arrives,
+  or if its receiver is down when it arrives.
+- Only traffic is counted as refused or lost, and not notices or lookups. A delivered packet that had
+  no path when it left is left out of the path totals.
+- A scenario is refused if it cuts a link that isn't there, crashes a node that's down, starts one
+  that's running, names a node that no link does, links or sends a node to itself, or has an event
+  after its end.
