@@ -131,6 +131,18 @@ fn Node.handle(edit self, packet: Packet, now: Tick) -> Packet? {
     }
   }
 
+  // It does go on, to the neighbor that routing chose, and traffic for this node is delivered.
+  claim if decide(old @tree, packet.header) is :forward(hop) {
+    @outbox.size == (old @outbox).size + 1
+      and @outbox[@outbox.size - 1] is :transmit(to, :packet(sent))
+      and to == hop.neighbor
+      and sent.body == packet.body
+  }
+
+  claim if packet.header.recipient == @tree.id and packet.body is :traffic(id) {
+    @outbox.size > (old @outbox).size and @outbox[(old @outbox).size] == :deliver(id, packet.header)
+  }
+
   match decide(@tree, packet.header) {
     :accept => @accept(packet, now)
     :forward(hop) => {
