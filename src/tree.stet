@@ -65,14 +65,50 @@ pub spec fn is_placed(id: NodeId, position: Position, neighbors: Map<NodeId, Nei
   }
 }
 
+// An advert gives its sender's position, and the number of each of its neighbors and nobody else.
+pub spec fn describes(advert: Advert, tree: Tree) -> Bool {
+  advert.position == tree.position
+    and every id: NodeId { advert.branches.get(id) == tree.neighbors.get(id)?.branch }
+}
+
+// A later advert from the same sender has already been heard.
+pub spec fn is_overtaken(advert: Advert, sender: NodeId, tree: Tree) -> Bool {
+  tree.neighbors.get(sender) is some(known) and advert.stamp < known.stamp
+}
+
+// What a node holds about a neighbor is just what that neighbor said in this advert.
+pub spec fn has_heard(tree: Tree, sender: NodeId, advert: Advert) -> Bool {
+  tree.neighbors.get(sender) is some(neighbor)
+    and neighbor.position == advert.position
+    and neighbor.offer == advert.branches.get(tree.id)
+    and neighbor.stamp == advert.stamp
+}
+
 // A node starts as the root of a tree of its own.
 pub fn Tree.new(id: NodeId) -> Tree {
-  claim result.id == id
+  claim result.id == id and result.neighbors.is_empty()
 
   Tree { id, position: Position { address: Address { root: id }, parent: none, beat: 0 } }
 }
 
 pub fn Tree.hear(edit self, sender: NodeId, advert: Advert, now: Tick) {
+  // An advert is believed, unless a later one has overtaken it.
+  claim if is_overtaken(advert, sender, old self) {
+    identical(self, old self)
+  } else {
+    has_heard(self, sender, advert) and @neighbors[sender].heard_at == now
+  }
+
+  // It doesn't move this node, renumber its sender, or change what's known of anyone else.
+  claim @id == old @id and @position == old @position
+  claim if (old @neighbors).get(sender) is some(before) {
+    @neighbors.get(sender)?.branch == before.branch
+  }
+
+  claim every other: NodeId {
+    other == sender or @neighbors.get(other) == (old @neighbors).get(other)
+  }
+
   known: read Neighbor? = @neighbors.get(sender)
   if known is some(earlier) and advert.stamp < earlier.stamp { return }  // It was overtaken.
   if known is none { @advert_due = now }
@@ -128,11 +164,27 @@ fn Tree.best_parent(self) -> NodeId? {
 pub fn Tree.tick(edit self, now: Tick) -> Advert? {
   claim is_placed(@id, @position, @neighbors)
 
-  // Neighbors are told the true position, and are told of every change.
+  // Neighbors are told the true position and their own numbers, on every move and when it's due.
   claim if result is some(advert) {
-    advert.position == @position
+    describes(advert, self) and advert.stamp == now
   } else {
-    @position == old @position
+    @position == old @position and now < old @advert_due
+  }
+
+  // No advert offers one number to two nodes.
+  claim if result is some(advert) {
+    every a, first in advert.branches {
+      every b, second in advert.branches { a == b or first != second }
+    }
+  }
+
+  // The silent neighbors are forgotten, and nothing else about any neighbor changes.
+  claim every id: NodeId {
+    if (old @neighbors).get(id) is some(before) and now - before.heard_at <= max_silence {
+      @neighbors.get(id) == before
+    } else {
+      not @neighbors.has(id)
+    }
   }
 
   if @neighbors.any((_, neighbor) => neighbor.is_silent(now)) {
@@ -179,4 +231,21 @@ fn Tree.record_rank(edit self) {
   root = @position.address.root
   @ranks.retain((other, _) => other < root)
   @ranks[root] = Rank { beat: @position.beat, depth: @position.address.depth() }
+}
+
+// The claims on `hear` and `tick`, joined across a link. Two nodes that follow the same advert are
+// each one link below its sender, by the numbers in the sender's own table, and never collide.
+pub proof fn siblings_differ(parent: Tree, advert: Advert, a: Tree, b: Tree) {
+  require describes(advert, parent), a.id != b.id
+  require follows(a, parent.id, advert), follows(b, parent.id, advert)
+
+  claim parent.neighbors.get(a.id) is some(child)
+    and a.position.address == parent.position.address.child(child.branch)
+  claim a.position.address != b.position.address
+}
+
+spec fn follows(tree: Tree, parent: NodeId, advert: Advert) -> Bool {
+  has_heard(tree, parent, advert)
+    and tree.position.parent == parent
+    and is_placed(tree.id, tree.position, tree.neighbors)
 }
