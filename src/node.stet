@@ -2,7 +2,7 @@
 // and leaves what it wants done in its outbox.
 import ./address { Address, NodeId, distance }
 import ./contacts { Card, Contacts, PacketId }
-import ./routing { Drop, Header, decide, is_progress }
+import ./routing { Drop, Header, Hop, decide, is_nearest, is_progress }
 import ./ticks { Tick }
 import ./tree { Advert, Tree }
 
@@ -45,6 +45,74 @@ pub type Node {
     if action is :deliver(_, header) { header.recipient == @tree.id }
   }
 
+  // Whichever method adds an action, the action is allowed, and none is changed or taken back.
+  claim every method except [take_actions] {
+    @outbox.size >= (old @outbox).size
+      and every at in 0..(old @outbox).size { identical(@outbox[at], (old @outbox)[at]) }
+      and every at in (old @outbox).size..@outbox.size { is_allowed(@tree, @outbox[at]) }
+  }
+
+// What a node may do, given its place in the tree.
+spec fn is_allowed(tree: Tree, action: Action) -> Bool {
+  if action is :transmit(to, :packet(sent)) { is_good_hop(tree, to, sent.header) }
+}
+
+// A packet goes to the neighbor that's nearest its destination, which is strictly nearer than this
+// node, and carries that neighbor's distance as its limit.
+spec fn is_good_hop(tree: Tree, to: NodeId, header: Header) -> Bool {
+  own = tree.position.address
+  header.limit is some(limit)
+    and is_nearest(tree.neighbors, header.destination, Hop { neighbor: to, distance: limit })
+    and own.root == header.destination.root
+    and limit < distance(own, header.destination)
+}
+
+// The same packet, with a lower limit.
+spec fn is_passed_on(sent: Packet, received: Packet) -> Bool {
+  sent.body == received.body
+    and sent.sender == received.sender
+    and sent.header.recipient == received.header.recipient
+    and sent.header.destination == received.header.destination
+    and sent.header.limit is some(limit)
+    and if received.header.limit is some(earlier) { limit < earlier }
+}
+
+spec fn is_answer(body: Body) -> Bool { body is :confirmation(_) | :bounce(_, _) }
+
+spec fn is_answer_to(sent: Packet, asker: Card) -> Bool {
+  is_answer(sent.body)
+    and sent.header.recipient == asker.id
+    and sent.header.destination == asker.address
+}
+
+// A packet is passed on or answered, but an answer is never answered. So every exchange ends.
+spec fn may_follow(sent: Packet, received: Packet) -> Bool {
+  is_passed_on(sent, received)
+    or (is_answer_to(sent, received.sender) and not is_answer(received.body))
+}
+
+// The action at `at` does what routing decides, so a node can't keep the rules by doing nothing.
+spec fn is_carried_out(tree: Tree, packet: Packet, outbox: [Action], at: Int) -> Bool {
+  match decide(tree, packet.header) {
+    :forward(hop) => outbox.get(at) is some(:transmit(to, :packet(sent)))
+      and to == hop.neighbor
+      and is_passed_on(sent, packet)
+    :accept => if packet.body is :traffic(id) { outbox.get(at) == :deliver(id, packet.header) }
+    :drop(reason) => if packet.body is :traffic(id) {
+      outbox.get(at) == :dropped(id, packet.header, reason)
+    }
+  }
+}
+
+// A packet can't circle: whatever the nodes on its way believe, its first limit bounds its hops.
+pub proof fn hops_are_bounded(trail: [Packet], limit: Size) {
+  require trail.size > 0 and trail[0].header.limit == limit
+  require every at in 1..trail.size { is_passed_on(trail[at], trail[at - 1]) }
+  claim trail.size <= limit + 1
+
+  if trail.size > 1 and trail[1].header.limit is some(next) { hops_are_bounded(trail[1..], next) }
+}
+
 pub fn Node.new(id: NodeId, now: Tick) -> Node {
   card = Card { id, address: Address { root: id }, since: now }
   Node { tree: Tree.new(id), contacts: Contacts.new(), card }
@@ -62,6 +130,21 @@ pub fn Node.send(edit self, recipient: NodeId, packet: PacketId, now: Tick) {
 }
 
 pub fn Node.receive(edit self, neighbor: NodeId, take message: Message, now: Tick) {
+  // A message leads to one packet at most, which is the same one passed on, or else its answer.
+  claim every at in (old @outbox).size..@outbox.size {
+    if @outbox[at] is :transmit(_, :packet(sent)) {
+      at == @outbox.size - 1 and match old message {
+        :packet(received) => may_follow(sent, received)
+        :lookup(lookup) => lookup.wanted == @tree.id and is_answer_to(sent, lookup.asker)
+        :advert(_) => false
+      }
+    }
+  }
+
+  claim if old message is :packet(packet) {
+    is_carried_out(@tree, packet, @outbox, (old @outbox).size)
+  }
+
   match take message {
     :advert(advert) => @tree.hear(neighbor, advert, now)
     :packet(packet) => @route(packet, now)
@@ -113,9 +196,17 @@ fn Node.depart(edit self, packet: PacketId, card: Card, now: Tick) {
 }
 
 // Handles a packet, and then the answer that it calls for, if any.
-fn Node.route(edit self, take packet: Packet, now: Tick) {
-  var next: Packet? = packet
-  while next.take() is some(current) { next = @handle(current, now) }
+fn Node.route(edit self, packet: Packet, now: Tick) {
+  claim every at in (old @outbox).size..@outbox.size {
+    if @outbox[at] is :transmit(_, :packet(sent)) {
+      at == @outbox.size - 1 and may_follow(sent, packet)
+    }
+  }
+
+  claim is_carried_out(@tree, packet, @outbox, (old @outbox).size)
+
+  answer = @handle(packet, now) else return
+  _ = @handle(answer, now)
 }
 
 fn Node.handle(edit self, packet: Packet, now: Tick) -> Packet? {
@@ -141,6 +232,11 @@ fn Node.handle(edit self, packet: Packet, now: Tick) -> Packet? {
 
   claim if packet.header.recipient == @tree.id and packet.body is :traffic(id) {
     @outbox.size > (old @outbox).size and @outbox[(old @outbox).size] == :deliver(id, packet.header)
+  }
+
+  // It only returns an answer, and an answer calls for no other.
+  claim if result is some(answer) {
+    is_answer_to(answer, packet.sender) and not is_answer(packet.body)
   }
 
   match decide(@tree, packet.header) {
