@@ -4,7 +4,7 @@ import ./address { Address, NodeId, distance }
 import ./contacts { Card, Contacts, PacketId }
 import ./routing { Drop, Header, Hop, decide, is_nearest, is_progress }
 import ./ticks { Tick }
-import ./tree { Advert, Tree }
+import ./tree { Advert, Tree, describes, has_heard, is_overtaken, is_placed }
 
 pub type Body =
   | traffic(PacketId)
@@ -52,9 +52,29 @@ pub type Node {
       and every at in (old @outbox).size..@outbox.size { is_allowed(@tree, @outbox[at]) }
   }
 
+  // A node moves only in its tick, and reports a move nowhere else.
+  claim every method except [tick, update_position] {
+    @tree.position == old @tree.position
+      and every at in (old @outbox).size..@outbox.size { @outbox[at] is not :moved(_, _) }
+  }
+
 // What a node may do, given its place in the tree.
 spec fn is_allowed(tree: Tree, action: Action) -> Bool {
-  if action is :transmit(to, :packet(sent)) { is_good_hop(tree, to, sent.header) }
+  own = tree.position.address
+  match action {
+    :broadcast(advert) => describes(advert, tree)
+    :transmit(to, :packet(sent)) => is_good_hop(tree, to, sent.header)
+    :transmit(to, :lookup(_)) => tree.neighbors.get(to) is some(neighbor)
+      and (tree.position.parent == to or neighbor.position.parent == tree.id)
+    :transmit(_, :advert(_)) => false
+    :deliver(_, header) => header.recipient == tree.id
+    :dropped(_, header, reason) => header.recipient != tree.id
+      and (reason is :stale) == (header.destination == own)
+      and (reason is :other_root) == (header.destination.root != own.root)
+      and every _, neighbor in tree.neighbors { not is_progress(tree, header, neighbor) }
+    :moved(from, to) => to == own and from != to
+    :departed(_, _) | :gave_up(_) | :learned(_) => true
+  }
 }
 
 // A packet goes to the neighbor that's nearest its destination, which is strictly nearer than this
@@ -89,6 +109,15 @@ spec fn is_answer_to(sent: Packet, asker: Card) -> Bool {
 spec fn may_follow(sent: Packet, received: Packet) -> Bool {
   is_passed_on(sent, received)
     or (is_answer_to(sent, received.sender) and not is_answer(received.body))
+}
+
+spec fn is_spread(tree: Tree, sent: Lookup, received: Lookup) -> Bool {
+  own = tree.position.address
+  sent.wanted == received.wanted
+    and sent.asker == received.asker
+    and sent.hops == received.hops + 1
+    and own.root == received.asker.address.root
+    and distance(own, received.asker.address) == received.hops
 }
 
 // The action at `at` does what routing decides, so a node can't keep the rules by doing nothing.
@@ -145,6 +174,21 @@ pub fn Node.receive(edit self, neighbor: NodeId, take message: Message, now: Tic
     is_carried_out(@tree, packet, @outbox, (old @outbox).size)
   }
 
+  // A lookup can't circle either. Its count of hops rises, and it's only passed on by a node that's
+  // just that far from the asker.
+  claim every at in (old @outbox).size..@outbox.size {
+    if @outbox[at] is :transmit(to, :lookup(sent)) {
+      old message is :lookup(received) and to != neighbor and is_spread(@tree, sent, received)
+    }
+  }
+
+  // An advert is believed, and no other message changes the tree.
+  claim if old message is :advert(advert) and not is_overtaken(advert, neighbor, old @tree) {
+    has_heard(@tree, neighbor, advert)
+  } else {
+    identical(@tree, old @tree)
+  }
+
   match take message {
     :advert(advert) => @tree.hear(neighbor, advert, now)
     :packet(packet) => @route(packet, now)
@@ -154,6 +198,19 @@ pub fn Node.receive(edit self, neighbor: NodeId, take message: Message, now: Tic
 
 // This is called once a tick, after that tick's messages have been received.
 pub fn Node.tick(edit self, now: Tick) {
+  spec start = (old @outbox).size
+  spec before = (old @tree).position
+  claim is_placed(@tree.id, @tree.position, @tree.neighbors)
+
+  // Any change of position is advertised.
+  claim if @tree.position != before { @outbox.get(start) is some(:broadcast(_)) }
+
+  // A move is reported, just once, and from the address that the node held.
+  claim if @tree.position.address != before.address { @outbox.get(start + 1) is some(:moved(_, _)) }
+  claim every at in start..@outbox.size {
+    if @outbox[at] is :moved(from, _) { at == start + 1 and from == before.address }
+  }
+
   @update_position(now)
   for task in @contacts.tick(@tree.position.address.root, now) {
     match task {
@@ -285,6 +342,13 @@ fn Node.confirm(edit self, card: Card, now: Tick) -> Packet {
 }
 
 fn Node.receive_lookup(edit self, neighbor: NodeId, lookup: Lookup, now: Tick) {
+  // The only packet that a lookup leads to is one answer, from the node that it's looking for.
+  claim every at in (old @outbox).size..@outbox.size {
+    if @outbox[at] is :transmit(_, :packet(sent)) {
+      at == @outbox.size - 1 and lookup.wanted == @tree.id and is_answer_to(sent, lookup.asker)
+    }
+  }
+
   if lookup.wanted == @tree.id {
     answer = @confirm(lookup.asker, now)
     @route(answer, now)
