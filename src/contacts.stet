@@ -14,7 +14,12 @@ const longest_wait = 160
 pub type PacketId = distinct Int
 
 // A node's own word on where it is. `since` is when it took that address, by its own clock.
-pub data Card { id: NodeId, address: Address, since: Tick }
+// A node can start and move in one tick, so `moves`, its count since it started, breaks a tie.
+pub data Card { id: NodeId, address: Address, since: Tick, moves: Size = 0 }
+
+pub spec fn is_older(card: Card, other: Card) -> Bool {
+  card.since < other.since or (card.since == other.since and card.moves < other.moves)
+}
 
 pub data Waiting { packet: PacketId, since: Tick }
 pub data Retry { at: Tick, wait: Size }
@@ -59,12 +64,14 @@ pub fn Contacts.queue(edit self, recipient: NodeId, packet: PacketId, now: Tick)
 pub fn Contacts.learn(edit self, card: Card) -> Bool {
   // A late card never replaces a newer one, and any other is believed.
   claim if (old @by_id).get(card.id) is some(before) {
-    is_late = before.card is some(held) and card.since < held.since
+    is_late = before.card is some(held) and is_older(card, held)
     @by_id.get(card.id) is some(after) and after.card == if is_late { before.card } else { card }
   }
 
   edit contact = @by_id.get(card.id) else return false
-  if contact.card is some(held) and card.since < held.since { return false }
+  if contact.card is some(held) and (card.since, card.moves) < (held.since, held.moves) {
+    return false
+  }
 
   is_news = contact.card?.address != card.address
   contact.card = card

@@ -49,6 +49,13 @@ test "a late card is ignored" {
   expect contacts.tick(root, 10) == [:send(packet, card(3, since: 9))]
 }
 
+test "of two cards from one tick, the one after the move wins, and a restart beats both" {
+  var contacts = knowing_friend()
+  expect contacts.learn(Card { ..card(3, since: 9), moves: 1 })
+  expect not contacts.learn(card(2, since: 9))
+  expect contacts.learn(card(2, since: 10))
+}
+
 test "an address under another root isn't used" {
   var contacts = knowing_friend()
   contacts.queue(friend, packet, 0)

@@ -1,7 +1,7 @@
 // The rules that each node follows. A node sees only its own state and the messages that reach it,
 // and leaves what it wants done in its outbox.
 import ./address { Address, NodeId, distance }
-import ./contacts { Card, Contacts, PacketId }
+import ./contacts { Card, Contacts, PacketId, is_older }
 import ./routing { Drop, Header, Hop, decide, is_nearest, is_progress }
 import ./ticks { Tick }
 import ./tree { Advert, Tree, describes, has_heard, is_overtaken, is_placed }
@@ -211,6 +211,11 @@ pub fn Node.tick(edit self, now: Tick) {
     if @outbox[at] is :moved(from, _) { at == start + 1 and from == before.address }
   }
 
+  // Its card from before a move can never pass for the newer one, even within one tick.
+  claim if @tree.position.address != before.address and (old @card).since <= now {
+    is_older(old @card, @card)
+  }
+
   @update_position(now)
   for task in @contacts.tick(@tree.position.address.root, now) {
     match task {
@@ -235,7 +240,7 @@ fn Node.update_position(edit self, now: Tick) {
   if @tree.position.address == @card.address { return }
 
   @outbox.push(:moved(@card.address, @tree.position.address))
-  @card = Card { id: @tree.id, address: @tree.position.address, since: now }
+  @card = Card { id: @tree.id, address: @tree.position.address, since: now, moves: @card.moves + 1 }
   @contacts.owe_notices()
 }
 

@@ -90,3 +90,24 @@ test "repeated traffic includes its last tick" {
   expect outcomes("link a b\nat 10 send a b every 5 until 20\nend 30").size == 3
   expect outcomes("link a b\nat 10 send a b every 5 until 19\nend 30").size == 2
 }
+
+// At tick 23, r starts, answers c's lookup and then moves. Its notice overtakes that answer.
+test "a node that moves on the tick that it starts isn't taken to have moved back" {
+  plan = scenario.parse("""
+    at 20 link top r
+    link r c
+    at 22 send c r
+    at 23 link r c jitter 9
+    at 23 crash r
+    at 23 start r
+    end 60
+    """)
+  var simulation = Simulation.new(plan), heard = List<Address>()
+  while not simulation.is_over() {
+    for entry in simulation.step() {
+      if entry is :learned(_, card) and card.id == NodeId(1) { heard.push(card.address) }
+    }
+  }
+
+  expect heard == [Address { root: NodeId(0), path: [1] }]
+}
