@@ -40,6 +40,22 @@ pub data Contact {
 pub type Task = send(PacketId, Card) | give_up(PacketId) | notify(Card) | look_up(NodeId)
 
 pub type Contacts { pub readonly by_id: Map<NodeId, Contact> = Map() }
+  // A card is filed under its owner, so nothing for one correspondent is addressed to another.
+  claim every id, contact in @by_id {
+    if contact.card is some(card) { card.id == id }
+  }
+
+  claim every method except [tick] { keeps_cards(old @by_id, @by_id) }
+
+// Nobody is forgotten, and no card is lost or gives way to an older one.
+pub spec fn keeps_cards(before: Map<NodeId, Contact>, after: Map<NodeId, Contact>) -> Bool {
+  every id, earlier in before {
+    after.get(id) is some(later)
+      and if earlier.card is some(held) { later.card is some(card) and not is_older(card, held) }
+  }
+}
+
+pub spec fn is_recent(contact: Contact, now: Tick) -> Bool { now - contact.used_at < patience }
 
 pub fn Contacts.new() -> Contacts { Contacts {} }
 
@@ -103,6 +119,36 @@ pub fn Contacts.confirm(edit self, id: NodeId) {
 
 // Returns what's due at a node that's under `root`.
 pub fn Contacts.tick(edit self, root: NodeId, now: Tick) -> List<Task> {
+  // A packet is only addressed to the node that it was queued for, and under this node's root.
+  claim every task in result {
+    if task is :send(packet, card) {
+      card.address.root == root
+        and (old @by_id).get(card.id) is some(contact)
+        and contact.card == card
+        and any waiting in contact.waiting { waiting.packet == packet }
+    }
+  }
+
+  // A notice that's owed is asked for at once, and again whenever the wait for an answer is over.
+  claim every id, contact in old @by_id {
+    if contact.is_owed_notice and (contact.retry is not some(retry) or retry.at <= now) {
+      any task in result {
+        task == :look_up(id) or (task is :notify(card) and card.id == id)
+      }
+    }
+  }
+
+  // Only an idle correspondent is forgotten. The others keep their cards, and what they're owed.
+  claim every id, earlier in old @by_id {
+    if is_recent(earlier, now) {
+      @by_id.get(id) is some(later)
+        and later.card == earlier.card
+        and later.is_owed_notice == earlier.is_owed_notice
+    } else {
+      not @by_id.has(id)
+    }
+  }
+
   var tasks = List<Task>()
   for id, edit contact in @by_id {
     contact.release_packets(root, now, edit tasks)

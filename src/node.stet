@@ -1,7 +1,7 @@
 // The rules that each node follows. A node sees only its own state and the messages that reach it,
 // and leaves what it wants done in its outbox.
 import ./address { Address, NodeId, distance }
-import ./contacts { Card, Contacts, PacketId, is_older }
+import ./contacts { Card, Contacts, PacketId, is_older, is_recent, keeps_cards }
 import ./routing { Drop, Header, Hop, decide, is_nearest, is_progress }
 import ./ticks { Tick }
 import ./tree { Advert, Tree, describes, has_heard, is_overtaken, is_placed }
@@ -57,6 +57,9 @@ pub type Node {
     @tree.position == old @tree.position
       and every at in (old @outbox).size..@outbox.size { @outbox[at] is not :moved(_, _) }
   }
+
+  // No message, however late, replaces a correspondent's address with an older one.
+  claim every method except [tick] { keeps_cards(old @contacts.by_id, @contacts.by_id) }
 
 // What a node may do, given its place in the tree.
 spec fn is_allowed(tree: Tree, action: Action) -> Bool {
@@ -118,6 +121,21 @@ spec fn is_spread(tree: Tree, sent: Lookup, received: Lookup) -> Bool {
     and sent.hops == received.hops + 1
     and own.root == received.asker.address.root
     and distance(own, received.asker.address) == received.hops
+}
+
+// The node that confirms this card by this packet, if any.
+spec fn confirmer(card: Card, packet: Packet) -> NodeId? {
+  if packet.header.recipient != card.id or packet.body != :confirmation(card.since) { return none }
+  packet.sender.id
+}
+
+// Each notice that was owed to another node still is, unless that node is `settled`.
+spec fn still_owes(before: Node, after: Node, settled: NodeId?) -> Bool {
+  every id, earlier in before.contacts.by_id {
+    if earlier.is_owed_notice and id != before.tree.id and settled != id {
+      after.contacts.by_id.get(id) is some(later) and later.is_owed_notice
+    }
+  }
 }
 
 // The action at `at` does what routing decides, so a node can't keep the rules by doing nothing.
@@ -189,6 +207,13 @@ pub fn Node.receive(edit self, neighbor: NodeId, take message: Message, now: Tic
     identical(@tree, old @tree)
   }
 
+  // A notice to another node stays owed until that node confirms this one's current stamp.
+  claim still_owes(
+    old self,
+    self,
+    if old message is :packet(packet) { confirmer(@card, packet) } else { none },
+  )
+
   match take message {
     :advert(advert) => @tree.hear(neighbor, advert, now)
     :packet(packet) => @route(packet, now)
@@ -214,6 +239,15 @@ pub fn Node.tick(edit self, now: Tick) {
   // Its card from before a move can never pass for the newer one, even within one tick.
   claim if @tree.position.address != before.address and (old @card).since <= now {
     is_older(old @card, @card)
+  }
+
+  // After a move, every other node that's a recent correspondent is owed a notice.
+  claim if @tree.position.address != before.address {
+    every id, earlier in old @contacts.by_id {
+      if id != @tree.id and is_recent(earlier, now) {
+        @contacts.by_id.get(id) is some(later) and later.is_owed_notice
+      }
+    }
   }
 
   @update_position(now)
@@ -249,9 +283,7 @@ fn Node.packet_for(self, card: Card, take body: Body) -> Packet {
 }
 
 fn Node.depart(edit self, packet: PacketId, card: Card, now: Tick) {
-  if card.address.root != @tree.position.address.root {
-    panic("a packet is only released to an address under this node's root")
-  }
+  proved require card.address.root == @tree.position.address.root
 
   @outbox.push(:departed(packet, distance(@tree.position.address, card.address)))
   @route(@packet_for(card, :traffic(packet)), now)
@@ -266,6 +298,7 @@ fn Node.route(edit self, packet: Packet, now: Tick) {
   }
 
   claim is_carried_out(@tree, packet, @outbox, (old @outbox).size)
+  claim still_owes(old self, self, confirmer(@card, packet))
 
   answer = @handle(packet, now) else return
   _ = @handle(answer, now)
@@ -298,8 +331,10 @@ fn Node.handle(edit self, packet: Packet, now: Tick) -> Packet? {
 
   // It only returns an answer, and an answer calls for no other.
   claim if result is some(answer) {
-    is_answer_to(answer, packet.sender) and not is_answer(packet.body)
+    answer.sender == @card and is_answer_to(answer, packet.sender) and not is_answer(packet.body)
   }
+
+  claim still_owes(old self, self, confirmer(@card, packet))
 
   match decide(@tree, packet.header) {
     :accept => @accept(packet, now)
@@ -353,6 +388,14 @@ fn Node.receive_lookup(edit self, neighbor: NodeId, lookup: Lookup, now: Tick) {
       at == @outbox.size - 1 and lookup.wanted == @tree.id and is_answer_to(sent, lookup.asker)
     }
   }
+
+  claim every at in (old @outbox).size..@outbox.size {
+    if @outbox[at] is :transmit(to, :lookup(sent)) {
+      to != neighbor and is_spread(@tree, sent, lookup)
+    }
+  }
+
+  claim still_owes(old self, self, none)
 
   if lookup.wanted == @tree.id {
     answer = @confirm(lookup.asker, now)
