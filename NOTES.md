@@ -31,6 +31,7 @@
 - A packet that meets its recipient on the way to an old address is accepted.
 - A refused or unroutable packet bounces, and its sender looks the recipient up before the next one.
   A restarted node has forgotten its correspondents, so a packet to it may be lost before that.
+  It tells each new correspondent its address until that's confirmed, even one that it only answered.
 - A correspondent is a node that this one has sent to, accepted from or answered. It's forgotten 600
   ticks after the last packet between them, or after the first answer if there was none.
 - A packet waits 600 ticks for an address. An unanswered notice or lookup is repeated as a lookup

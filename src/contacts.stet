@@ -39,7 +39,11 @@ pub data Contact {
 // What the node has to do for a correspondent.
 pub type Task = send(PacketId, Card) | give_up(PacketId) | notify(Card) | look_up(NodeId)
 
-pub type Contacts { pub readonly by_id: Map<NodeId, Contact> = Map() }
+pub type Contacts {
+  pub readonly by_id: Map<NodeId, Contact> = Map(),
+  // Others may hold an address of ours from before we started.
+  may_have_restarted: Bool,
+}
   // A card is filed under its owner, so nothing for one correspondent is addressed to another.
   claim every id, contact in @by_id {
     if contact.card is some(card) { card.id == id }
@@ -57,7 +61,9 @@ pub spec fn keeps_cards(before: Map<NodeId, Contact>, after: Map<NodeId, Contact
 
 pub spec fn is_recent(contact: Contact, now: Tick) -> Bool { now - contact.used_at < patience }
 
-pub fn Contacts.new() -> Contacts { Contacts {} }
+pub fn Contacts.new(may_have_restarted: Bool = false) -> Contacts {
+  Contacts { may_have_restarted }
+}
 
 // Makes a node a correspondent, or keeps it one. A new one is owed a notice, since it may hold an
 // address of ours from before we restarted or forgot it.
@@ -68,7 +74,10 @@ pub fn Contacts.keep(edit self, id: NodeId, now: Tick) {
 // A node that we answer is a correspondent from then on, and not just from its first packet. We
 // may move before that packet comes, and its notice may overtake that packet.
 pub fn Contacts.introduce(edit self, id: NodeId, now: Tick) {
-  if not @by_id.has(id) { @by_id[id] = Contact { used_at: now } }
+  // If our answer is lost, the asker asks again, unless we answered it before a restart.
+  if not @by_id.has(id) {
+    @by_id[id] = Contact { is_owed_notice: @may_have_restarted, used_at: now }
+  }
 }
 
 pub fn Contacts.queue(edit self, recipient: NodeId, packet: PacketId, now: Tick) {

@@ -162,7 +162,7 @@ pub proof fn hops_are_bounded(trail: [Packet], limit: Size) {
 
 pub fn Node.new(id: NodeId, now: Tick) -> Node {
   card = Card { id, address: Address { root: id }, since: now }
-  Node { tree: Tree.new(id), contacts: Contacts.new(), card }
+  Node { tree: Tree.new(id), contacts: Contacts.new(may_have_restarted: now > 0), card }
 }
 
 pub fn Node.take_actions(edit self) -> List<Action> {

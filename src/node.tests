@@ -137,3 +137,16 @@ test "a sender that this node doesn't remember is told where it is" {
   node.tick(2)
   expect node.take_packets() == [:notice]
 }
+
+// The asker may have been answered before the restart, and then won't ask again if this one is
+// lost.
+test "only a restarted node follows its answer to a lookup with a notice" (has_restarted: Bool) {
+  var node = Node.new(me, if has_restarted { 1 } else { 0 })
+  node.receive(parent, advert([], none, 1, 1), 1)
+  node.tick(1)
+  node.receive(parent, lookup(me, 2), 2)
+  expect node.take_packets() == [:confirmation(0)]
+
+  node.tick(2)
+  expect node.take_packets().has(:notice) == has_restarted
+}
