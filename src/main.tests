@@ -1,5 +1,8 @@
 // These tests run the real main on a simulated machine.
 import server/scenarios { CommandResult, run_command, start_command }
+import ./plain_report { expected_lines, expected_totals }
+import ./storms { make_storm }
+import ./witness { watch }
 
 const village: [u8] = embed "../examples/village.mesh"
 const village_report: [u8] = embed "../examples/village.out"
@@ -122,5 +125,50 @@ test "a packet that had no path when it left is left out of the stretch" with sc
       "packet 2 from a to c arrives in 2 hops (shortest none, tree 2): a b c\n"
     )
     expect report.contains("delivered: 2\n") and report.contains("Paths: 1 of 1 ")
+  })
+}
+
+// Runs the command on a storm, checks what it prints, and returns that.
+fn checked_storm_report(seed: u64) -> Text {
+  storm = make_storm(seed)
+  seen = watch(storm)
+  full = run_command("", input: storm.text).stdout
+  lines = full.lines().map(line => copy line.trim())
+  topics = [" moves from ", " is refused ", " arrives in "]
+  expect lines.filter(line => topics.any(topic => line.contains(topic))) == expected_lines(seen)
+  expect lines.count(line => line.contains("  packet ")) == storm.sendings.size
+
+  totals = expected_totals(seen).join("\n") + "\n"
+  expect run_command("--summary", input: storm.text) == CommandResult { stdout: totals }
+  expect full.ends_with(totals)
+  full
+}
+
+test "a storm's printed moves, refusals, paths and totals are true" (seed: u64) with scenarios {
+  set_time_limit(120s)
+  with_tool(() => { _ = checked_storm_report(seed) })
+}
+
+test "so are those of a storm with a refusal, and a delivery that had no path" with scenarios {
+  with_tool(() => {
+    full = checked_storm_report(16)
+    expect full.contains(" is refused ") and full.contains("(shortest none")
+  })
+}
+
+test "a packet that beats the shortest path of its time counts as shortest" with scenarios {
+  input = """
+    link r b
+    link r d
+    link a b delay 20
+    at 60 send a d
+    at 150 send a d
+    at 151 link b d
+    end 190
+    """
+  with_tool(() => {
+    report = run_command("", input: input).stdout
+    expect report.contains("packet 2 from a to d arrives in 2 hops (shortest 3, tree 3): a b d\n")
+    expect report.contains("Paths: 2 of 2 ") and report.contains("hops: 5 taken, 6 at best")
   })
 }
