@@ -18,6 +18,8 @@ pub type Network<M> {
   // The links between nodes that are up. This is built when it's needed, and cleared by a change.
   usable: Graph? = none,
 }
+  // The shortest path is never looked for among links that have since changed.
+  claim if @usable is some(kept) { identical(kept, usable_links(@links, @is_up)) }
 
 pub fn Network.new(node_count: Size, seed: Int) -> Network<M> {
   Network {
@@ -71,17 +73,17 @@ pub fn Network.obstacle(self, from: NodeId, to: NodeId) -> Loss? {
 
 // The fewest hops in which a packet could now go between two nodes.
 pub fn Network.shortest_hops(edit self, from: NodeId, to: NodeId) -> Size? {
-  if @usable is none { @usable = @usable_links() }
+  if @usable is none { @usable = usable_links(@links, @is_up) }
 
   links: read Graph = @usable else panic("the graph has just been built")
   path = try links.shortest_path(Int(from), node => node == Int(to))
   path.size - 1
 }
 
-fn Network.usable_links(self) -> Graph {
-  Graph.filled_by(@links.size, (edit links, node) => {
-    for other, _ in @links[node] {
-      if @is_up[node] and @is_up[Int(other)] { links.add(Int(other)) }
+fn usable_links(links: [Map<NodeId, Quality>], is_up: [Bool]) -> Graph {
+  Graph.filled_by(links.size, (edit usable, node) => {
+    for other, _ in links[node] {
+      if is_up[node] and is_up[Int(other)] { usable.add(Int(other)) }
     }
   })
 }
