@@ -45,6 +45,8 @@ pub type Node {
     if action is :deliver(_, header) { header.recipient == @tree.id }
   }
 
+  claim every method { @tree.id == old @tree.id }
+
   // Whichever method adds an action, the action is allowed, and none is changed or taken back.
   claim every method except [take_actions] {
     @outbox.size >= (old @outbox).size
@@ -98,6 +100,10 @@ spec fn is_passed_on(sent: Packet, received: Packet) -> Bool {
     and sent.header.destination == received.header.destination
     and sent.header.limit is some(limit)
     and if received.header.limit is some(earlier) { limit < earlier }
+}
+
+spec fn is_traffic(packet: Packet, id: PacketId, header: Header) -> Bool {
+  packet.body == :traffic(id) and packet.header == header
 }
 
 spec fn is_answer(body: Body) -> Bool { body is :confirmation(_) | :bounce(_, _) }
@@ -192,6 +198,13 @@ pub fn Node.receive(edit self, neighbor: NodeId, take message: Message, now: Tic
     is_carried_out(@tree, packet, @outbox, (old @outbox).size)
   }
 
+  // Only the packet that came is delivered or dropped, just once, and under its own header.
+  claim every at in (old @outbox).size..@outbox.size {
+    if @outbox[at] is :deliver(id, header) | :dropped(id, header, _) {
+      at == (old @outbox).size and old message is :packet(packet) and is_traffic(packet, id, header)
+    }
+  }
+
   // A lookup can't circle either. Its count of hops rises, and it's only passed on by a node that's
   // just that far from the asker.
   claim every at in (old @outbox).size..@outbox.size {
@@ -226,6 +239,9 @@ pub fn Node.tick(edit self, now: Tick) {
   spec start = (old @outbox).size
   spec before = (old @tree).position
   claim is_placed(@tree.id, @tree.position, @tree.neighbors)
+
+  // A tick may forget a neighbor, but never changes what one has said.
+  claim every id, neighbor in @tree.neighbors { (old @tree).neighbors.get(id) == neighbor }
 
   // Any change of position is advertised.
   claim if @tree.position != before { @outbox.get(start) is some(:broadcast(_)) }
@@ -284,6 +300,7 @@ fn Node.packet_for(self, card: Card, take body: Body) -> Packet {
 
 fn Node.depart(edit self, packet: PacketId, card: Card, now: Tick) {
   proved require card.address.root == @tree.position.address.root
+  claim still_owes(old self, self, none)
 
   @outbox.push(:departed(packet, distance(@tree.position.address, card.address)))
   @route(@packet_for(card, :traffic(packet)), now)
@@ -294,6 +311,12 @@ fn Node.route(edit self, packet: Packet, now: Tick) {
   claim every at in (old @outbox).size..@outbox.size {
     if @outbox[at] is :transmit(_, :packet(sent)) {
       at == @outbox.size - 1 and may_follow(sent, packet)
+    }
+  }
+
+  claim every at in (old @outbox).size..@outbox.size {
+    if @outbox[at] is :deliver(id, header) | :dropped(id, header, _) {
+      at == (old @outbox).size and is_traffic(packet, id, header)
     }
   }
 
@@ -393,6 +416,10 @@ fn Node.receive_lookup(edit self, neighbor: NodeId, lookup: Lookup, now: Tick) {
     if @outbox[at] is :transmit(to, :lookup(sent)) {
       to != neighbor and is_spread(@tree, sent, lookup)
     }
+  }
+
+  claim every at in (old @outbox).size..@outbox.size {
+    @outbox[at] is not :deliver(_, _) | :dropped(_, _, _)
   }
 
   claim still_owes(old self, self, none)
