@@ -51,22 +51,48 @@ Nodes are trusted not to lie, and each one's clock must not run backward over a 
 [NOTES.md](NOTES.md) has the timers and the other choices.
 
 ## What's proved, and what's tested
-Proved, for every state of a node and every message:
-- A node delivers only packets that name it as the recipient, whatever address it holds.
-- A node forwards a packet only to a neighbor whose advertised address is strictly nearer the
-  destination. Its choice is the nearest neighbor, and it drops a packet only if none would make
-  progress. Each hop lowers a limit that the packet carries, so stale adverts can't make it circle.
-- Distance is the number of tree links between two addresses, and is never taken between addresses
-  from different roots.
-- After each tick, a node is a root or has its parent's advertised address plus the number that the
-  parent offered. No node gives two current neighbors the same number.
-- A node that moves marks every correspondent as owed a notice, and a late notice doesn't replace a
-  newer address. Sending and repeating the notices is only tested.
+The proofs are about one node at a time, in every state and for every message. They cover calls that
+return, and don't rule out a panic. That the simulator passes each message on unchanged, to the
+right node, is only tested.
 
-Only tested, on examples, on random meshes with faults against a plain model, and on large meshes:
+**Proved**
+- **Delivery.** A node delivers a packet that it receives if, and only if, the packet names it as the
+  recipient. It calls a packet stale only if it holds the address and isn't the recipient.
+- **Hops.** Each packet that a node sends or passes on goes to the neighbor whose advertised address
+  is nearest the destination, and strictly nearer than its own. It drops a packet only if no
+  neighbor is nearer than both itself and the limit that the packet carries.
+- **No circling.** Each hop lowers that limit, so stale adverts can't make a packet circle. Receiving
+  a packet leads to one more at most, and an answer is never answered. A lookup's count of hops
+  rises, and only a node that's just that far from the asker passes it on.
+- **Distance** is the number of tree links between two addresses, and is never taken between
+  addresses from different roots.
+- **Adverts.** An advert has its sender's true position and each neighbor's own number, and no number
+  twice. A node advertises each move. It records a neighbor's address and offer just as they were
+  advertised, unless it has heard a later advert. Which parent it chooses is only tested.
+- **Addresses.** After each tick, a node is a root or has its parent's advertised address plus the
+  number that the parent offered. Two nodes that follow the same advert have different addresses.
+  Two that follow different adverts can share one for a while, since numbers are reused.
+- **Moves.** A node reports each of its moves once, with the true addresses. It then owes each
+  correspondent a notice, and no message but that correspondent's confirmation clears the debt.
+  That the notices go out, with the right address, is only tested.
+- **Late notices.** No message replaces a remembered correspondent's address with one that's stamped
+  earlier, and each move is stamped later than the last, if the clock doesn't run backward. That the
+  order holds across a restart is only tested.
+- **Queues.** A waiting packet is released only with the address that's held for its own recipient,
+  under the sender's root. Writing those into its header is only tested.
+
+Of the simulator, just one thing is proved: the graph that it keeps for finding shortest paths is
+never out of date.
+
+**Only tested,** on examples, on large meshes, and on random storms of faults against a plain model:
 - Once faults stop, each connected part settles on one tree, correspondents learn the new addresses,
-  and every connected pair can exchange packets.
-- The simulator, the scenario reader and the report, including that each packet is counted once and
-  that the shortest paths are right.
+  and every connected pair can exchange packets ([random_meshes.tests](src/random_meshes.tests)).
+- At every tick of a storm, the recorded moves are all the moves, a node that refuses a packet held
+  its address, a packet that arrives took links that were there, and "shortest" is right for the
+  tick on which it left. Each packet is counted once ([witness.tests](src/witness.tests)).
+- The command prints those moves, refusals and paths, and their true totals
+  ([main.tests](src/main.tests)).
+- Examples alone test the scenario reader, the report's other lines, and its counts of adverts,
+  lookups and notices.
 
-Checked on every run: no packet has two outcomes, and none leaves for an address under another root.
+**Checked on every run:** no packet has two outcomes.
