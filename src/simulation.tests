@@ -70,6 +70,24 @@ test "a packet waits out a partition" {
   expect outcomes(text) == ["delivered: c a r b d"]
 }
 
+// The first packet leaves at tick 564, and a moves at 725.
+test "a sender whose packet waited long still tells the recipient of a move" {
+  text = """
+    link r a
+    link r b
+    link r c
+    at 10 cut r b
+    at 100 send a b
+    at 500 link r b
+    at 690 cut r a
+    at 690 link c a
+    at 750 link r heir
+    at 800 send b a
+    end 810
+    """
+  expect outcomes(text) == ["delivered: a r b", "delivered: b r c a"]
+}
+
 test "each way of not arriving" {
   known = "link a b\nat 10 send a b\n"
   expect outcomes("{known}at 20 cut a b\nat 20 send a b\nend 30")[1] == "no_link: a"
