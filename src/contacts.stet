@@ -61,6 +61,11 @@ pub spec fn keeps_cards(before: Map<NodeId, Contact>, after: Map<NodeId, Contact
 
 pub spec fn is_recent(contact: Contact, now: Tick) -> Bool { now - contact.used_at < patience }
 
+// The node is a correspondent, and the time for which it's remembered starts now.
+pub spec fn is_renewed(by_id: Map<NodeId, Contact>, id: NodeId, now: Tick) -> Bool {
+  by_id.get(id) is some(contact) and contact.used_at == now
+}
+
 pub fn Contacts.new(may_have_restarted: Bool = false) -> Contacts {
   Contacts { may_have_restarted }
 }
@@ -136,6 +141,11 @@ pub fn Contacts.tick(edit self, root: NodeId, now: Tick) -> List<Task> {
         and contact.card == card
         and any waiting in contact.waiting { waiting.packet == packet }
     }
+  }
+
+  // However long a packet waited, its recipient is remembered for the full time after it leaves.
+  claim every task in result {
+    if task is :send(_, card) { is_renewed(@by_id, card.id, now) }
   }
 
   // A notice that's owed is asked for at once, and again whenever the wait for an answer is over.

@@ -1,7 +1,7 @@
 // The rules that each node follows. A node sees only its own state and the messages that reach it,
 // and leaves what it wants done in its outbox.
 import ./address { Address, NodeId, distance }
-import ./contacts { Card, Contacts, PacketId, is_older, is_recent, keeps_cards }
+import ./contacts { Card, Contacts, PacketId, is_older, is_recent, is_renewed, keeps_cards }
 import ./routing { Drop, Header, Hop, decide, is_nearest, is_progress }
 import ./ticks { Tick }
 import ./tree { Advert, Tree, describes, has_heard, is_overtaken, is_placed }
@@ -179,6 +179,8 @@ pub fn Node.take_actions(edit self) -> List<Action> {
 
 // The packet leaves on the first tick at which the recipient's address is known.
 pub fn Node.send(edit self, recipient: NodeId, packet: PacketId, now: Tick) {
+  claim is_renewed(@contacts.by_id, recipient, now)
+
   @contacts.queue(recipient, packet, now)
 }
 
@@ -218,6 +220,11 @@ pub fn Node.receive(edit self, neighbor: NodeId, take message: Message, now: Tic
     has_heard(@tree, neighbor, advert)
   } else {
     identical(@tree, old @tree)
+  }
+
+  // The sender of a delivered packet is remembered for the full time, so it's told of any move.
+  claim if old message is :packet(packet) and packet.header.recipient == @tree.id {
+    if packet.body is :traffic(_) { is_renewed(@contacts.by_id, packet.sender.id, now) }
   }
 
   // A notice to another node stays owed until that node confirms this one's current stamp.
