@@ -33,7 +33,8 @@
   A restarted node has forgotten its correspondents, so a packet to it may be lost before that.
   It tells each new correspondent its address until that's confirmed, even one that it only answered.
 - A correspondent is a node that this one has sent to, accepted from or answered. It's forgotten 600
-  ticks after a packet was last queued for it or accepted from it, or else after the first answer.
+  ticks after a packet was last queued for it, sent to it or accepted from it, or else after the
+  first answer.
 - A packet waits 600 ticks for an address. An unanswered notice or lookup is repeated as a lookup
   after 20 ticks, and the wait doubles up to 160.
 - Each tick runs the scenario's events in the order of their lines, with repeated packets last, then

@@ -66,6 +66,10 @@ pub spec fn is_renewed(by_id: Map<NodeId, Contact>, id: NodeId, now: Tick) -> Bo
   by_id.get(id) is some(contact) and contact.used_at == now
 }
 
+spec fn is_ready_to_send(contact: Contact, root: NodeId) -> Bool {
+  not contact.waiting.is_empty() and not contact.is_stale and contact.card?.address.root == root
+}
+
 pub fn Contacts.new(may_have_restarted: Bool = false) -> Contacts {
   Contacts { may_have_restarted }
 }
@@ -157,12 +161,14 @@ pub fn Contacts.tick(edit self, root: NodeId, now: Tick) -> List<Task> {
     }
   }
 
-  // Only an idle correspondent is forgotten. The others keep their cards, and what they're owed.
+  // Only an idle correspondent is forgotten. The others keep their cards, and what they're owed,
+  // and nothing renews them here but a packet that leaves.
   claim every id, earlier in old @by_id {
-    if is_recent(earlier, now) {
+    if is_recent(earlier, now) or is_ready_to_send(earlier, root) {
       @by_id.get(id) is some(later)
         and later.card == earlier.card
         and later.is_owed_notice == earlier.is_owed_notice
+        and later.used_at == if is_ready_to_send(earlier, root) { now } else { earlier.used_at }
     } else {
       not @by_id.has(id)
     }
@@ -170,6 +176,19 @@ pub fn Contacts.tick(edit self, root: NodeId, now: Tick) -> List<Task> {
 
   var tasks = List<Task>()
   for id, edit contact in @by_id {
+    invariant every task in tasks {
+      if task is :send(_, card) {
+        (old @by_id).get(card.id) is some(earlier) and is_ready_to_send(earlier, root)
+      }
+    }
+
+    invariant every other, earlier in old @by_id {
+      if not _rest.has(other) {
+        @by_id.get(other) is some(later)
+          and later.used_at == if is_ready_to_send(earlier, root) { now } else { earlier.used_at }
+      }
+    }
+
     contact.release_packets(root, now, edit tasks)
     contact.ask(id, root, now, edit tasks)
   }
@@ -184,9 +203,12 @@ fn Contact.usable_card(self, root: NodeId) -> read Card? {
 }
 
 fn Contact.release_packets(edit self, root: NodeId, now: Tick, edit tasks: List<Task>) {
-  if @usable_card(root) is some(card) {
+  claim @used_at == if is_ready_to_send(old self, root) { now } else { old @used_at }
+
+  if not @waiting.is_empty() and @usable_card(root) is some(card) {
     for waiting in @waiting { tasks.push(:send(waiting.packet, card)) }
     @waiting.clear()
+    @used_at = now
   }
 
   while @waiting.first() is some(oldest) and now - oldest.since >= patience {

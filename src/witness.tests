@@ -146,7 +146,7 @@ fn Witness.expect_true_outcome(self, journey: Journey, outcome: Outcome, now: In
       expect here != Int(journey.to) and @arrival_ticks(journey).has(now)
       expect (reason is :stale) == (held == destination)
       expect (reason is :other_root) == (held.root != destination.root)
-      if @senders_view(journey).get(journey.to) is some(believed) { expect destination == believed }
+      expect destination == @senders_view(journey)[journey.to]
     }
     :lost(:noise, next) => expect model.links[here][Int(next)] is some(link) and link.loss > 0
     :lost(:no_link, next) => expect not model.is_linked(here, Int(next))
@@ -185,13 +185,8 @@ fn Witness.expect_true_lengths(self, journey: Journey) {
   hops = all_hops(model.size(), (a, b) => model.is_usable(a, b))[Int(journey.from)][Int(journey.to)]
   expect (departure.shortest else unreachable) == hops
 
-  // A sender forgets the recipient at once if the packet left on the last tick of its patience.
   view = @senders_view(journey)
-  if view.get(journey.to) is some(destination) {
-    expect departure.tree_distance == links_between(view[journey.from], destination)
-  } else {
-    expect @left_at[journey.id] == @sent_at[journey.id] + patience
-  }
+  expect departure.tree_distance == links_between(view[journey.from], view[journey.to])
 }
 
 // Climbs from the deeper end until the two meet.
