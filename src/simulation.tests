@@ -129,3 +129,29 @@ test "a node that moves on the tick that it starts isn't taken to have moved bac
 
   expect heard == [Address { root: NodeId(0), path: [1] }]
 }
+
+fn correspondents_at_end(text: Str) -> Int {
+  var simulation = Simulation.new(scenario.parse(text))
+  while not simulation.is_over() { _ = simulation.step() }
+  simulation.nodes.filter_map(slot => slot?.contacts.by_id.size).sum()
+}
+
+test "two nodes that keep moving forget each other once their traffic stops" {
+  var text = "link r a\nlink a b delay 5\nat 100 send a b\nend 3000\n"
+  for tick in 130..2900 by 140 { text.add("at {tick} crash r\nat {tick + 70} start r\n") }
+  text.add("at 400 crash b\nat 400 start b\n")
+  expect correspondents_at_end(text) == 0
+}
+
+test "two restarted nodes don't trade notices forever over a slow link" {
+  text = """
+    link a b delay 310
+    crash a
+    crash b
+    at 1 start a
+    at 1 start b
+    at 1000 send a b
+    end 4000
+    """
+  expect correspondents_at_end(text) == 0
+}
