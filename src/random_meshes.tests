@@ -1,8 +1,9 @@
 // Puts random meshes through a storm of faults, and checks them against a model that knows only
 // which links and nodes are up. Everything goes through the scenario's text, as a user's would.
+import random
 import ./address { NodeId, distance }
 import ./node { Node }
-import ./scenario
+import ./scenario { Scenario, Step }
 import ./simulation { Entry, Journey, Outcome, Simulation }
 import ./storms { Storm, all_hops, end, make_storm, second_wave, settled_by, unreachable }
 
@@ -102,4 +103,36 @@ fn expect_recovery(storm: Storm) {
   }
 
   expect finished.sorted() == List.filled_by(storm.sendings.size, index => index + 1)
+}
+
+// After the storm's end, nodes keep restarting. The root does so most, which moves all the others.
+fn with_restarts(storm: Storm, until: Size, seed: u64) -> Scenario {
+  var plan = scenario.parse(storm.text), rng = random.new(seed)
+  plan.end = until
+  for at in end..until {
+    index = if rng.chance(0.5) { 0 } else { rng.below(storm.model.size()) }
+    if storm.model.is_up[index] and rng.chance(0.01) {
+      plan.steps.push(Step { line: 0, at, event: :crash(NodeId(index)) })
+      plan.steps.push(Step { line: 0, at, event: :start(NodeId(index)) })
+    }
+  }
+
+  plan
+}
+
+test "however often nodes move, they forget each other once traffic stops" (seed: u64) {
+  set_time_limit(120s)
+
+  // A packet waits and travels, its sender is remembered, and then so is the last notice's sender.
+  (patience, longest_trip) = (600, 60)
+  quiet_from = second_wave + 3 * patience + 2 * longest_trip
+  var run = Simulation.new(with_restarts(make_storm(seed), quiet_from + 100, seed))
+  _ = run_until(edit run, quiet_from)
+  load = run.load
+  while not run.is_over() {
+    expect run.nodes.filter_map(slot => slot?.contacts.by_id.size).sum() == 0
+    _ = run.step()
+  }
+
+  expect run.load.lookups == load.lookups and run.load.notices == load.notices
 }
