@@ -18,6 +18,7 @@
 5. A node that moves tells its correspondents, and a late notice never replaces a newer address.
 6. Once faults stop, nodes that are connected settle on one tree, and can all reach each other.
 7. The report accounts for every packet exactly once, and its path lengths are true.
+8. Once traffic between two nodes stops, they forget each other, however often they move.
 
 ## Other rules
 - A node advertises when its position changes, and at least every 10 ticks. It forgets a neighbor
@@ -32,9 +33,9 @@
 - A refused or unroutable packet bounces, and its sender looks the recipient up before the next one.
   A restarted node has forgotten its correspondents, so a packet to it may be lost before that.
   It tells each new correspondent its address until that's confirmed, even one that it only answered.
-- A correspondent is a node that this one has sent to, accepted from or answered. It's forgotten 600
-  ticks after a packet was last queued for it, sent to it or accepted from it, or else after the
-  first answer.
+- A correspondent is forgotten 600 ticks after a packet was last queued for it, sent to it or
+  accepted from it. Until then, a lookup or notice to it also makes it remember this node for 600
+  ticks, if it doesn't already. Any other is answered, but makes no new correspondent.
 - A packet waits 600 ticks for an address. An unanswered notice or lookup is repeated as a lookup
   after 20 ticks, and the wait doubles up to 160.
 - Each tick runs the scenario's events in the order of their lines, with repeated packets last, then

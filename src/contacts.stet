@@ -30,6 +30,8 @@ pub data Contact {
   is_stale: Bool = false,
   // It hasn't yet confirmed our current address.
   is_owed_notice: Bool = false,
+  // A packet has been queued for it or accepted from it. Otherwise we've only answered it.
+  has_traffic: Bool = false,
   waiting: Deque<Waiting> = Deque(),
   // This is set while a notice or a lookup is unanswered.
   retry: Retry? = none,
@@ -77,11 +79,17 @@ pub fn Contacts.new(may_have_restarted: Bool = false) -> Contacts {
 // Makes a node a correspondent, or keeps it one. A new one is owed a notice, since it may hold an
 // address of ours from before we restarted or forgot it.
 pub fn Contacts.keep(edit self, id: NodeId, now: Tick) {
-  @by_id.get_or_insert(id, Contact { is_owed_notice: true, used_at: now }).used_at = now
+  edit contact = @by_id.get_or_insert(id, Contact { is_owed_notice: true, used_at: now })
+  contact.used_at = now
+  contact.has_traffic = true
 }
 
-// A node that we answer is a correspondent from then on, and not just from its first packet. We
-// may move before that packet comes, and its notice may overtake that packet.
+pub fn Contacts.has_traffic_with(self, id: NodeId) -> Bool {
+  @by_id.get(id) is some(contact) and contact.has_traffic
+}
+
+// A node that has traffic for us is a correspondent from when we answer it, and not just from its
+// first packet. We may move before that packet comes, and its notice may overtake that packet.
 pub fn Contacts.introduce(edit self, id: NodeId, now: Tick) {
   // If our answer is lost, the asker asks again, unless we answered it before a restart.
   if not @by_id.has(id) {

@@ -8,15 +8,21 @@ import ./tree { Advert, Tree, describes, has_heard, is_overtaken, is_placed }
 
 pub type Body =
   | traffic(PacketId)
-  | notice                   // The sender has moved.
-  | confirmation(Tick)       // It has seen the recipient's card with this stamp.
-  | bounce(NodeId, Address)  // Traffic for this node, at this address, was dropped.
+  | notice(has_traffic: Bool)  // The sender has moved. `has_traffic` is as in a Lookup.
+  | confirmation(Tick)         // It has seen the recipient's card with this stamp.
+  | bounce(NodeId, Address)    // Traffic for this node, at this address, was dropped.
 
 // Every packet carries its sender's card, so that it can be answered.
 pub data Packet { header: Header, sender: Card, body: Body }
 
 // A search for a node, which spreads along the tree. It has come `hops` links from the asker.
-pub data Lookup { wanted: NodeId, asker: Frozen<Card>, hops: Size }
+pub data Lookup {
+  wanted: NodeId,
+  asker: Frozen<Card>,
+  hops: Size,
+  // The asker has lately had a packet for or from that node, and hasn't merely answered it.
+  has_traffic: Bool,
+}
 
 pub type Message = advert(Frozen<Advert>) | packet(Packet) | lookup(Lookup)
 
@@ -124,6 +130,7 @@ spec fn is_spread(tree: Tree, sent: Lookup, received: Lookup) -> Bool {
   own = tree.position.address
   sent.wanted == received.wanted
     and sent.asker == received.asker
+    and sent.has_traffic == received.has_traffic
     and sent.hops == received.hops + 1
     and own.root == received.asker.address.root
     and distance(own, received.asker.address) == received.hops
@@ -133,6 +140,17 @@ spec fn is_spread(tree: Tree, sent: Lookup, received: Lookup) -> Bool {
 spec fn confirmer(card: Card, packet: Packet) -> NodeId? {
   if packet.header.recipient != card.id or packet.body != :confirmation(card.since) { return none }
   packet.sender.id
+}
+
+// Whether a message shows `me` that `other` has traffic with it.
+spec fn shows_traffic(message: Message, me: NodeId, other: NodeId) -> Bool {
+  match message {
+    :packet(packet) => packet.header.recipient == me
+      and packet.sender.id == other
+      and packet.body is :traffic(_) | :notice(true)
+    :lookup(lookup) => lookup.wanted == me and lookup.asker.id == other and lookup.has_traffic
+    :advert(_) => false
+  }
 }
 
 // Each notice that was owed to another node still is, unless that node is `settled`.
@@ -222,6 +240,12 @@ pub fn Node.receive(edit self, neighbor: NodeId, take message: Message, now: Tic
     identical(@tree, old @tree)
   }
 
+  // Only traffic of its own gives a node a new correspondent. Passing messages on never does.
+  claim every id: NodeId {
+    @contacts.by_id.has(id)
+      == ((old @contacts.by_id).has(id) or shows_traffic(old message, @tree.id, id))
+  }
+
   // The sender of a delivered packet is remembered for the full time, so it's told of any move.
   claim if old message is :packet(packet) and packet.header.recipient == @tree.id {
     if packet.body is :traffic(_) { is_renewed(@contacts.by_id, packet.sender.id, now) }
@@ -278,8 +302,8 @@ pub fn Node.tick(edit self, now: Tick) {
     match task {
       :send(packet, card) => @depart(packet, card, now)
       :give_up(packet) => @outbox.push(:gave_up(packet))
-      :notify(card) => @route(@packet_for(card, :notice), now)
-      :look_up(wanted) => @spread(Lookup { wanted, asker: Frozen.of(copy @card), hops: 0 }, none)
+      :notify(card) => @route(@packet_for(card, :notice(@contacts.has_traffic_with(card.id))), now)
+      :look_up(wanted) => @spread(@lookup_for(wanted), none)
     }
   }
 }
@@ -303,6 +327,11 @@ fn Node.update_position(edit self, now: Tick) {
 
 fn Node.packet_for(self, card: Card, take body: Body) -> Packet {
   Packet { header: Header { recipient: card.id, destination: card.address }, sender: @card, body }
+}
+
+fn Node.lookup_for(self, wanted: NodeId) -> Lookup {
+  has_traffic = @contacts.has_traffic_with(wanted)
+  Lookup { wanted, asker: Frozen.of(copy @card), hops: 0, has_traffic }
 }
 
 fn Node.depart(edit self, packet: PacketId, card: Card, now: Tick) {
@@ -391,7 +420,7 @@ fn Node.accept(edit self, packet: Packet, now: Tick) -> Packet? {
       @contacts.keep(sender.id, now)
       @outbox.push(:deliver(id, packet.header))
     }
-    :notice => return @confirm(sender, now)
+    :notice(has_traffic) => return @confirm(sender, has_traffic, now)
     :confirmation(stamp) => if stamp == @card.since { @contacts.confirm(sender.id) }
     :bounce(recipient, address) => @contacts.doubt(recipient, address)
   }
@@ -405,8 +434,9 @@ fn Node.learn(edit self, card: Card) {
 }
 
 // Takes note of a card, and returns the answer, which carries our own.
-fn Node.confirm(edit self, card: Card, now: Tick) -> Packet {
-  @contacts.introduce(card.id, now)
+fn Node.confirm(edit self, card: Card, has_traffic: Bool, now: Tick) -> Packet {
+  // If notices alone made correspondents, two nodes that kept moving would never forget each other.
+  if has_traffic { @contacts.introduce(card.id, now) }
   @learn(card)
   @packet_for(card, :confirmation(card.since))
 }
@@ -432,7 +462,7 @@ fn Node.receive_lookup(edit self, neighbor: NodeId, lookup: Lookup, now: Tick) {
   claim still_owes(old self, self, none)
 
   if lookup.wanted == @tree.id {
-    answer = @confirm(lookup.asker, now)
+    answer = @confirm(lookup.asker, lookup.has_traffic, now)
     @route(answer, now)
     return
   }

@@ -45,7 +45,7 @@ fn Node.take_lookups(edit self) -> List<NodeId> {
 }
 
 fn lookup(wanted: NodeId, hops: Size) -> Message {
-  :lookup(Lookup { wanted, asker: Frozen.of(friend_card()), hops })
+  :lookup(Lookup { wanted, asker: Frozen.of(friend_card()), hops, has_traffic: true })
 }
 
 test "the heir to an address refuses the last owner's packet, and bounces it" {
@@ -59,7 +59,7 @@ test "the heir to an address refuses the last owner's packet, and bounces it" {
 
 test "the heir to an address doesn't confirm the last owner's notice" {
   var node = sample_node()
-  node.receive(parent, from_friend(NodeId(99), [1], :notice), 2)
+  node.receive(parent, from_friend(NodeId(99), [1], :notice(true)), 2)
   expect node.take_actions().is_empty()
 }
 
@@ -72,7 +72,7 @@ test "a node that moves tells its correspondent, until the new address is confir
 
   node.receive(parent, advert([], none, 4, 3), 3)
   node.tick(3)
-  expect node.take_packets() == [:notice]
+  expect node.take_packets() == [:notice(true)]
 
   stamp: Tick = if confirms_new_address { 3 } else { 1 }
   node.receive(parent, from_friend(me, [4], :confirmation(stamp)), 5)
@@ -119,14 +119,14 @@ test "a node that moves just after answering a lookup tells the asker" {
   node.receive(parent, lookup(me, 2), 2)
   node.receive(parent, advert([], none, 4, 3), 3)
   node.tick(3)
-  expect node.take_packets() == [:confirmation(0), :notice]
+  expect node.take_packets() == [:confirmation(0), :notice(false)]
 }
 
 test "a notice that overtakes the first packet isn't undone by it" {
   var node = sample_node()
   newer = Card { id: friend, address: at([9]), since: 1 }
   header = Header { recipient: me, destination: at([1]) }
-  node.receive(parent, :packet(Packet { header, sender: newer, body: :notice }), 2)
+  node.receive(parent, :packet(Packet { header, sender: newer, body: :notice(true) }), 2)
   node.receive(parent, from_friend(me, [1], :traffic(id)), 3)
   expect node.contacts.by_id[friend].card == newer
 }
@@ -135,7 +135,7 @@ test "a sender that this node doesn't remember is told where it is" {
   var node = sample_node()
   node.receive(parent, from_friend(me, [1, 2], :traffic(id)), 2)
   node.tick(2)
-  expect node.take_packets() == [:notice]
+  expect node.take_packets() == [:notice(true)]
 }
 
 // The asker may have been answered before the restart, and then won't ask again if this one is
@@ -148,5 +148,14 @@ test "only a restarted node follows its answer to a lookup with a notice" (has_r
   expect node.take_packets() == [:confirmation(0)]
 
   node.tick(2)
-  expect node.take_packets().has(:notice) == has_restarted
+  expect node.take_packets().any(body => body is :notice(_)) == has_restarted
+}
+
+test "a stranger's notice is confirmed, but only one about traffic makes it a correspondent" (
+  has_traffic: Bool,
+) {
+  var node = sample_node()
+  node.receive(parent, from_friend(me, [1], :notice(has_traffic)), 2)
+  expect node.take_packets() == [:confirmation(0)]
+  expect node.contacts.by_id.has(friend) == has_traffic
 }
