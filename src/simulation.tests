@@ -155,3 +155,14 @@ test "two restarted nodes don't trade notices forever over a slow link" {
     """
   expect correspondents_at_end(text) == 0
 }
+
+// While the link is fast, one advert overtakes five others, which keep arriving after it.
+test "a neighbor whose adverts arrive out of order isn't taken for dead" {
+  plan = scenario.parse("link a b delay 60\nat 200 link a b\nat 210 link a b delay 60\nend 500")
+  var simulation = Simulation.new(plan), moves = 0
+  while not simulation.is_over() {
+    moves += simulation.step().count(entry => entry is :moved(_, _, _))
+  }
+
+  expect moves == 1
+}
