@@ -92,6 +92,9 @@ pub fn Tree.new(id: NodeId) -> Tree {
 }
 
 pub fn Tree.hear(edit self, sender: NodeId, advert: Advert, now: Tick) {
+  // Any advert ends a silence, so a neighbor that keeps being heard is never forgotten.
+  claim @neighbors.get(sender)?.heard_at == now
+
   // An advert is believed, unless a later one has overtaken it.
   claim if is_overtaken(advert, sender, old self) {
     identical(self, old self)
