@@ -22,7 +22,8 @@
 
 ## Other rules
 - A node advertises when its position changes, and at least every 10 ticks. It forgets a neighbor
-  after more than 40 ticks of silence, and gives that neighbor's number to the next newcomer.
+  after more than 40 ticks with no advert from it, not even an overtaken one, and gives that
+  neighbor's number to the next newcomer.
 - A node changes parent for a better root or a shallower parent, and not for an equal one. It skips
   a neighbor that could be its own descendant, so an orphan may be a root for a while.
 - Every node starts as its own root, and the moves that form the first tree count as address changes.

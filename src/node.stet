@@ -4,7 +4,7 @@ import ./address { Address, NodeId, distance }
 import ./contacts { Card, Contacts, PacketId, is_older, is_recent, is_renewed, keeps_cards }
 import ./routing { Drop, Header, Hop, decide, is_nearest, is_progress }
 import ./ticks { Tick }
-import ./tree { Advert, Tree, describes, has_heard, is_overtaken, is_placed }
+import ./tree { Advert, Tree, describes, has_heard, is_only_heard, is_overtaken, is_placed }
 
 pub type Body =
   | traffic(PacketId)
@@ -233,11 +233,12 @@ pub fn Node.receive(edit self, neighbor: NodeId, take message: Message, now: Tic
     }
   }
 
-  // An advert is believed, and no other message changes the tree.
-  claim if old message is :advert(advert) and not is_overtaken(advert, neighbor, old @tree) {
-    has_heard(@tree, neighbor, advert)
-  } else {
-    identical(@tree, old @tree)
+  // An advert is believed unless it was overtaken, and no other message changes the tree.
+  claim match old message {
+    :advert(advert) if is_overtaken(advert, neighbor, old @tree) =>
+      is_only_heard(neighbor, old @tree, @tree, now)
+    :advert(advert) => has_heard(@tree, neighbor, advert)
+    :packet(_) | :lookup(_) => identical(@tree, old @tree)
   }
 
   // Only traffic of its own gives a node a new correspondent. Passing messages on never does.

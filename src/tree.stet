@@ -84,6 +84,20 @@ pub spec fn has_heard(tree: Tree, sender: NodeId, advert: Advert) -> Bool {
     and neighbor.stamp == advert.stamp
 }
 
+// Nothing has changed but the time at which this neighbor was last heard.
+pub spec fn is_only_heard(sender: NodeId, before: Tree, after: Tree, now: Tick) -> Bool {
+  after.id == before.id
+    and after.position == before.position
+    and identical(after.ranks, before.ranks)
+    and after.advert_due == before.advert_due
+    and after.should_review == before.should_review
+    and before.neighbors.get(sender) is some(known)
+    and after.neighbors.get(sender) == Neighbor { ..known, heard_at: now }
+    and every id: NodeId {
+      id == sender or after.neighbors.get(id) == before.neighbors.get(id)
+    }
+}
+
 // A node starts as the root of a tree of its own.
 pub fn Tree.new(id: NodeId) -> Tree {
   claim result.id == id and result.neighbors.is_empty()
@@ -97,9 +111,9 @@ pub fn Tree.hear(edit self, sender: NodeId, advert: Advert, now: Tick) {
 
   // An advert is believed, unless a later one has overtaken it.
   claim if is_overtaken(advert, sender, old self) {
-    identical(self, old self)
+    is_only_heard(sender, old self, self, now)
   } else {
-    has_heard(self, sender, advert) and @neighbors[sender].heard_at == now
+    has_heard(self, sender, advert)
   }
 
   // It doesn't move this node, renumber its sender, or change what's known of anyone else.
@@ -112,8 +126,13 @@ pub fn Tree.hear(edit self, sender: NodeId, advert: Advert, now: Tick) {
     other == sender or @neighbors.get(other) == (old @neighbors).get(other)
   }
 
+  // An advert that was overtaken only shows that the link still works.
+  if edit @neighbors.get(sender) is some(held) and advert.stamp < held.stamp {
+    held.heard_at = now
+    return
+  }
+
   known: read Neighbor? = @neighbors.get(sender)
-  if known is some(earlier) and advert.stamp < earlier.stamp { return }  // It was overtaken.
   if known is none { @advert_due = now }
 
   @should_review = true
