@@ -172,3 +172,10 @@ test "a packet that beats the shortest path of its time counts as shortest" with
     expect report.contains("Paths: 2 of 2 ") and report.contains("hops: 5 taken, 6 at best")
   })
 }
+
+test "a link that's cut and made again at tick 0 isn't reported as cut" with scenarios {
+  with_tool(() => {
+    report = run_command("", input: "link a b\ncut a b\nlink a b\nend 5").stdout
+    expect report == run_command("", input: "link a b\nend 5").stdout
+  })
+}
