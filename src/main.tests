@@ -1,7 +1,7 @@
 // These tests run the real main on a simulated machine.
 import server/scenarios { CommandResult, run_command, start_command }
 import ./plain_report { expected_lines, expected_totals }
-import ./storms { make_storm }
+import ./storms { Storm, make_storm }
 import ./witness { watch }
 
 const village: [u8] = embed "../examples/village.mesh"
@@ -128,6 +128,30 @@ test "a packet that had no path when it left is left out of the stretch" with sc
   })
 }
 
+fn node_number(name: Str) -> Int {
+  name[1..].to_int() else panic("a storm's nodes are numbered")
+}
+
+// A reader who knows the first links and follows the report knows the links at every tick.
+fn expect_true_links(storm: Storm, lines: [Text]) {
+  var links = storm.at(0).links.map(row => row.map(link => link is not none))
+  for tick in 0..=storm.history.size {
+    for line in lines.filter(text => text.starts_with("{tick}  * ")) {
+      (a, b, is_linked) = match line.words().list()[2..] {
+        [from, "is", "linked", "to", to, ..] => (node_number(from), node_number(to), true)
+        [_, _, "between", from, "and", to, "is", "cut"] =>
+          (node_number(from), node_number(to), false)
+        else => continue
+      }
+
+      links[a][b] = is_linked
+      links[b][a] = is_linked
+    }
+
+    expect links == storm.at(tick).links.map(row => row.map(link => link is not none))
+  }
+}
+
 // Runs the command on a storm, checks what it prints, and returns that.
 fn checked_storm_report(seed: u64) -> Text {
   storm = make_storm(seed)
@@ -137,6 +161,7 @@ fn checked_storm_report(seed: u64) -> Text {
   topics = [" moves from ", " is refused ", " arrives in "]
   expect lines.filter(line => topics.any(topic => line.contains(topic))) == expected_lines(seen)
   expect lines.count(line => line.contains("  packet ")) == storm.sendings.size
+  expect_true_links(storm, lines)
 
   totals = expected_totals(seen).join("\n") + "\n"
   expect run_command("--summary", input: storm.text) == CommandResult { stdout: totals }
