@@ -42,6 +42,7 @@
 - Each tick runs the scenario's events in the order of their lines, with repeated packets last, then
   arrivals, then the nodes' timers. A message is lost if its link is cut when it leaves or arrives,
   or if its receiver is down when it arrives.
+- Links and cuts at tick 0 get no lines in the report.
 - Only traffic is counted as refused or lost, and not notices or lookups. A delivered packet that had
   no path when it left is left out of the path totals.
 - A scenario is refused if it cuts a link that isn't there, crashes a node that's down, starts one

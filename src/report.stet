@@ -73,10 +73,10 @@ fn Report.address(self, address: Address) -> Text {
   text
 }
 
-// The first links are only the scenario read back, so they get no lines.
+// Links and cuts at tick 0 only lay out the first mesh, so they get no lines.
 pub fn Report.line(self, now: Tick, entry: Entry) -> Text? {
   text = match entry {
-    :changed(:link(_, _, _)) if now == 0 => return none
+    :changed(:link(_, _, _) | :cut(_, _)) if now == 0 => return none
     :changed(event) => "* {@event(event)}"
     :moved(id, from, to) => "{@name(id)} moves from {@address(from)} to {@address(to)}"
     :learned(id, card) => "{@name(id)} learns that {@name(card.id)} is at {@address(card.address)}"
