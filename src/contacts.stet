@@ -146,11 +146,13 @@ pub fn Contacts.confirm(edit self, id: NodeId) {
 // Returns what's due at a node that's under `root`.
 pub fn Contacts.tick(edit self, root: NodeId, now: Tick) -> List<Task> {
   // A packet is only addressed to the node that it was queued for, and under this node's root.
+  // It's never sent to an address that has bounced.
   claim every task in result {
     if task is :send(packet, card) {
       card.address.root == root
         and (old @by_id).get(card.id) is some(contact)
         and contact.card == card
+        and not contact.is_stale
         and any waiting in contact.waiting { waiting.packet == packet }
     }
   }

@@ -153,6 +153,13 @@ spec fn shows_traffic(message: Message, me: NodeId, other: NodeId) -> Bool {
   }
 }
 
+// If the card's owner is a correspondent, the node holds that card or one that's no older.
+spec fn is_up_to_date(node: Node, card: Card) -> Bool {
+  if node.contacts.by_id.get(card.id) is some(contact) {
+    contact.card is some(held) and not is_older(held, card)
+  }
+}
+
 // Each notice that was owed to another node still is, unless that node is `settled`.
 spec fn still_owes(before: Node, after: Node, settled: NodeId?) -> Bool {
   every id, earlier in before.contacts.by_id {
@@ -250,6 +257,22 @@ pub fn Node.receive(edit self, neighbor: NodeId, take message: Message, now: Tic
   // The sender of a delivered packet is remembered for the full time, so it's told of any move.
   claim if old message is :packet(packet) and packet.header.recipient == @tree.id {
     if packet.body is :traffic(_) { is_renewed(@contacts.by_id, packet.sender.id, now) }
+  }
+
+  // A correspondent's notice or lookup is never confirmed and then ignored.
+  claim match old message {
+    :packet(packet) => if packet.header.recipient == @tree.id { is_up_to_date(self, packet.sender) }
+    :lookup(lookup) => if lookup.wanted == @tree.id { is_up_to_date(self, lookup.asker) }
+    :advert(_) => true
+  }
+
+  // When another node bounces a correspondent's packet, that address is no longer trusted.
+  claim if old message is :packet(packet) and packet.body is :bounce(id, address) {
+    if packet.header.recipient == @tree.id and packet.sender.id != id {
+      if @contacts.by_id.get(id) is some(contact) and contact.card?.address == address {
+        contact.is_stale
+      }
+    }
   }
 
   // A notice to another node stays owed until that node confirms this one's current stamp.
