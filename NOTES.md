@@ -7,6 +7,16 @@
   don't retry either, so with heavy loss on a long path few packets or lookups get through.
 - **"Shortest possible" at which moment?** Here it's the fewest hops over the links and nodes that
   were up when the packet left its sender. A link that's added later may beat it.
+- **Should the timers grow with the mesh?** Here they're fixed, so a healthy mesh can outgrow them.
+  If a lookup and its answer take over 600 ticks, as on a path of 301 links, a lone packet is always
+  given up. A link with a jitter over 30 can be taken for dead again and again, though it loses
+  nothing. They could be settings in the scenario.
+- **How long is a node owed notices?** Here it's until 600 ticks after the last packet. A node that
+  only saw a lookup or a notice keeps that address for up to 600 ticks more, and isn't told of a
+  move, so its next packet may be refused. Looking it up again would cost more lookups.
+- **Does the tree have to be the shallowest?** Here a node passes over a shallower neighbor, even the
+  root, if news from the root always reaches it later that way. With `link r a`, `link a b` and
+  `link r b delay 15`, b stays below a. Packets still use the slow link as a side link.
 
 ## Rules that must always hold
 1. A node never accepts a packet that's meant for another, even if it has inherited the address.
@@ -16,7 +26,8 @@
 4. A node's address is its parent's with a branch number appended, and no two of a node's neighbors
    hold the same number from it.
 5. A node that moves tells its correspondents, and a late notice never replaces a newer address.
-6. Once faults stop, nodes that are connected settle on one tree, and can all reach each other.
+6. Once faults stop, nodes that are connected settle on one tree, and can all reach each other,
+   within the limits of the timers above.
 7. The report accounts for every packet exactly once, and its path lengths are true.
 8. Once traffic between two nodes stops, they forget each other, however often they move.
 
@@ -32,6 +43,7 @@
   go to the neighbor that has been known longest.
 - A packet that meets its recipient on the way to an old address is accepted.
 - A refused or unroutable packet bounces, and its sender looks the recipient up before the next one.
+  A bounce isn't repeated, and can't come back from a node under another root.
   A restarted node has forgotten its correspondents, so a packet to it may be lost before that.
   It tells each new correspondent its address until that's confirmed, even one that it only answered.
 - A correspondent is forgotten 600 ticks after a packet was last queued for it, sent to it or

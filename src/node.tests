@@ -159,3 +159,11 @@ test "a stranger's notice is confirmed, but only one about traffic makes it a co
   expect node.take_packets() == [:confirmation(0)]
   expect node.contacts.by_id.has(friend) == has_traffic
 }
+
+test "a packet that a node sends to itself is given up, and leaves nothing behind" {
+  var node = Node.new(me, 0)
+  node.send(me, id, 0)
+  for now in 0..=600 { node.tick(now) }
+  expect node.take_actions().filter(action => action is not :broadcast(_)) == [:gave_up(id)]
+  expect node.contacts.by_id.is_empty()
+}

@@ -156,13 +156,44 @@ test "two restarted nodes don't trade notices forever over a slow link" {
   expect correspondents_at_end(text) == 0
 }
 
-// While the link is fast, one advert overtakes five others, which keep arriving after it.
-test "a neighbor whose adverts arrive out of order isn't taken for dead" {
-  plan = scenario.parse("link a b delay 60\nat 200 link a b\nat 210 link a b delay 60\nend 500")
-  var simulation = Simulation.new(plan), moves = 0
+fn move_count(text: Str) -> Int {
+  var simulation = Simulation.new(scenario.parse(text)), moves = 0
   while not simulation.is_over() {
     moves += simulation.step().count(entry => entry is :moved(_, _, _))
   }
 
-  expect moves == 1
+  moves
+}
+
+// While the link is fast, one advert overtakes five others, which keep arriving after it.
+test "a neighbor whose adverts arrive out of order isn't taken for dead" {
+  expect move_count("link a b delay 60\nat 200 link a b\nat 210 link a b delay 60\nend 500") == 1
+}
+
+// Word that r.1 has passed from a to heir takes 100 ticks to reach x, so x and y both hold r.1.2.
+test "of two live nodes with one address, neither gets the other's packets" {
+  text = """
+    link r a
+    link r s
+    link a x delay 100
+    at 300 send s x
+    at 700 cut r a
+    at 740 link r heir
+    at 745 link heir y
+    at 760 send s x
+    at 760 send s y
+    end 790
+    """
+  expect outcomes(text) == ["delivered: s r a x", "stale: s r heir y", "delivered: s r heir y"]
+}
+
+// These two are open questions in NOTES.md.
+test "a lone packet is given up if its lookup and answer take over 600 ticks" {
+  expect outcomes("link a b delay 300\nat 1000 send a b\nend 2000") == ["delivered: a b"]
+  expect outcomes("link a b delay 301\nat 1000 send a b\nend 2000") == ["no_address: a"]
+}
+
+test "a link that loses nothing is only taken for dead if its jitter is over 30" {
+  expect move_count("link a b jitter 30\nend 20000") == 1
+  expect move_count("link a b jitter 60\nend 20000") > 1
 }

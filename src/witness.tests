@@ -72,6 +72,8 @@ fn Witness.step(edit self, now: Int) {
 
   for id, slot in @run.nodes {
     if slot is some(node) {
+      // The claims on owed notices leave out a node that's its own correspondent.
+      expect not node.contacts.by_id.has(NodeId(id))
       @heard[id].retain((other, _) => node.contacts.by_id.has(other))
     }
   }
