@@ -22,7 +22,7 @@ The [first report](examples/village.out) has lines like these, then each node's 
 
 `tree` is the distance between the two addresses, and *stretch* is hops taken over the shortest.
 It exits with 1 for a mistake in the scenario, 2 for a wrong option or a file that it can't read,
-and 3 if it can't write the report.
+and 3 if it can't write the report, or 141 if that's because a pipe was closed.
 
 ## Scenarios
 Time is in ticks. An event happens at tick 0 unless its line begins with `at TICK`, and `#` starts
@@ -37,12 +37,14 @@ a comment. Names use letters, digits, `-` and `_`. The node that's named first i
 | `end TICK` | The last tick to simulate. This is required. |
 | `seed NUMBER` | Chooses the losses and jitter. The same scenario always gives the same report. |
 
-A run takes time in proportion to its links and ticks: about 20 seconds and 90 MB for a grid of
-10,000 nodes over 2,000 ticks.
+A run mostly takes time in proportion to its links and ticks: about 20 seconds and 90 MB for a grid
+of 10,000 nodes over 2,000 ticks. Long addresses and large hubs cost more: a line of 2,000 nodes
+takes about 9 seconds to settle, and a hub with 20,000 neighbors about 4.
 
 ## The rules that a node follows
 [src/node.stet](src/node.stet) joins them, and knows nothing of the simulator.
-- [tree](src/tree.stet): advertise to neighbors, and follow the shallowest one under the best root.
+- [tree](src/tree.stet): advertise to neighbors, and follow the shallowest one under the best root
+  that's sure not to be a descendant.
 - [routing](src/routing.stet): accept a packet by its recipient's identity, and never by its address.
 - [contacts](src/contacts.stet): look addresses up along the tree, and repeat a notice of a move
   until it's confirmed.
@@ -68,18 +70,24 @@ right node, is only tested.
   addresses from different roots.
 - **Adverts.** An advert has its sender's true position and each neighbor's own number, and no number
   twice. A node advertises each move. It records a neighbor's address and offer just as they were
-  advertised, unless it has heard a later advert. Which parent it chooses is only tested.
+  advertised, unless it still holds a later advert. Which parent it chooses is only tested.
 - **Addresses.** After each tick, a node is a root or has its parent's advertised address plus the
   number that the parent offered. Two nodes that follow the same advert have different addresses.
   Two that follow different adverts can share one for a while, since numbers are reused.
 - **Moves.** A node reports each of its moves once, with the true addresses. It then owes each
-  correspondent a notice, and no message but that correspondent's confirmation clears the debt.
-  That the notices go out, with the right address, is only tested.
+  correspondent a notice, and no message but that correspondent's confirmation clears the debt,
+  which lapses if the correspondent is forgotten. A node that gets a correspondent's notice then
+  holds that address, or one stamped no earlier. That notices, answers and bounces go out, with the
+  right contents, is only tested.
+- **Correspondents.** Each packet that's queued, sent or accepted restarts the time for which the
+  other node is remembered. A message only adds a correspondent if it's meant for this node, and is
+  traffic or says that there has been some. That it says so truly is only tested.
 - **Late notices.** No message replaces a remembered correspondent's address with one that's stamped
   earlier, and each move is stamped later than the last, if the clock doesn't run backward. That the
   order holds across a restart is only tested.
 - **Queues.** A waiting packet is released only with the address that's held for its own recipient,
-  under the sender's root. Writing those into its header is only tested.
+  under the sender's root, and not while that's marked stale. Another node's bounce marks it.
+  Writing the address into the packet's header is only tested.
 
 Of the simulator, just one thing is proved: the graph that it keeps for finding shortest paths is
 never out of date.
@@ -87,10 +95,11 @@ never out of date.
 **Only tested,** on examples, on large meshes, and on random storms of faults against a plain model:
 - Once faults stop, each connected part settles on one tree, correspondents learn the new addresses,
   and every connected pair can exchange packets ([random_meshes.tests](src/random_meshes.tests)).
+- Once traffic stops, nodes forget their correspondents, even if they keep moving (the same file).
 - At every tick of a storm, the recorded moves are all the moves, a node that refuses a packet held
   its address, a packet that arrives took links that were there, and "shortest" is right for the
   tick on which it left. Each packet is counted once ([witness.tests](src/witness.tests)).
-- The command prints those moves, refusals and paths, and their true totals
+- The command prints those moves, refusals and paths, their true totals, and each change to the links
   ([main.tests](src/main.tests)).
 - Examples alone test the scenario reader, the report's other lines, and its counts of adverts,
   lookups and notices.
