@@ -47,8 +47,8 @@
   A restarted node has forgotten its correspondents, so a packet to it may be lost before that.
   It tells each new correspondent its address until that's confirmed, even one that it only answered.
 - A correspondent is forgotten 600 ticks after a packet was last queued for it, sent to it or
-  accepted from it. Until then, a lookup or notice to it also makes it remember this node for 600
-  ticks, if it doesn't already. Any other is answered, but makes no new correspondent.
+  accepted from it. A stranger's lookup or notice is always answered. It makes the stranger a
+  correspondent for 600 ticks only if the stranger has had such a packet for or from this node.
 - A packet waits 600 ticks for an address. An unanswered notice or lookup is repeated as a lookup
   after 20 ticks, and the wait doubles up to 160.
 - Each tick runs the scenario's events in the order of their lines, with repeated packets last, then
