@@ -1,37 +1,41 @@
 # Notes
 
 ## Open questions about the spec
-- **How does a sender first learn an address?** The spec doesn't say. Here it sends a lookup along
-  the tree, which keeps tables small but costs a message for each node under the root.
-- **Is a refused or lost packet sent again?** Here it isn't, so each packet has one outcome. Links
-  don't retry either, so with heavy loss on a long path few packets or lookups get through.
-- **"Shortest possible" at which moment?** Here it's the fewest hops over the links and nodes that
-  were up when the packet left its sender. A link that's added later may beat it.
-- **Should the timers grow with the mesh?** Here they're fixed, so a healthy mesh can outgrow them.
-  If a lookup and its answer take over 600 ticks, as on a path of 301 links, a lone packet is always
-  given up. A link with a jitter over 30 can be taken for dead again and again, though it loses
-  nothing. They could be settings in the scenario.
-- **How long is a node owed notices?** Here it's until 600 ticks after the last packet. A node that
-  only saw a lookup or a notice keeps that address for up to 600 ticks more, and isn't told of a
-  move, so its next packet may be refused. Looking it up again would cost more lookups.
-- **Does the tree have to be the shallowest?** Here a node passes over a shallower neighbor, even the
-  root, if news from the root always reaches it later that way. With `link r a`, `link a b` and
-  `link r b delay 15`, b stays below a. Packets still use the slow link as a side link.
+- **Has a node "forgotten" a neighbor that it forgot and then heard again?** Here it hasn't. Only the
+  moment when a wait ends counts, so the message is repeated. The same goes for a delay or jitter
+  that was changed and changed back.
+- **Should a restarted node acknowledge a repeat whose first try it handled after the restart?** Here
+  it doesn't, if the sender's advert from it predates the restart, since the ticket makes no
+  exception. The sender then repeats in vain, though no packet is lost by it.
 
 ## Rules that must always hold
 1. A node never accepts a packet that's meant for another, even if it has inherited the address.
 2. Each hop goes to the neighbor whose advertised address is nearest the destination, side links
-   included, and only if that's strictly nearer. No packet circles forever.
+   included, and only if that's strictly nearer. No packet circles forever. A repeat is the same hop,
+   unchanged and to the same neighbor, even if either has moved.
 3. Addresses from different roots are never compared.
 4. A node's address is its parent's with a branch number appended, and no two of a node's neighbors
    hold the same number from it.
 5. A node that moves tells its correspondents, and a late notice never replaces a newer address.
 6. Once faults stop, nodes that are connected settle on one tree, and can all reach each other,
-   within the limits of the timers above.
-7. The report accounts for every packet exactly once, and its path lengths are true.
+   within the limits of the timers, which README.md gives.
+7. The report accounts for every packet exactly once, and its path lengths are true. Repeats never
+   lengthen a path.
 8. Once traffic between two nodes stops, they forget each other, however often they move.
+9. No node acts twice on one message, whatever is lost, delayed, forgotten or restarted.
+10. A first try is never discarded. A restarted sender's new messages are never taken for old ones,
+    nor settled by old acknowledgments.
+11. Once messages stop, nodes forget everything that they kept for retries.
 
 ## Other rules
+- A sender first learns an address by a lookup that spreads along the tree.
+- Nothing is resent from end to end, so a refused or lost packet stays so.
+- "Shortest" is the fewest hops over the links and nodes that were up when the packet left its
+  sender. A link that's added later may beat it.
+- The tree needn't be the shallowest. A node passes over a shallower neighbor, even the root, if news
+  from the root always reaches it later that way. Packets still use that link as a side link.
+- A node is owed notices until 600 ticks after the last packet. One that only saw a lookup or a
+  notice keeps that address for up to 600 ticks more, so its next packet may be refused.
 - A node advertises when its position changes, and at least every 10 ticks. It forgets a neighbor
   after more than 40 ticks with no advert from it, not even an overtaken one, and gives that
   neighbor's number to the next newcomer.
@@ -60,3 +64,22 @@
 - A scenario is refused if it cuts a link that isn't there, crashes a node that's down, starts one
   that's running, names a node that no link does, links or sends a node to itself, or has an event
   after its end.
+
+### On a link with retries
+- A node holds each message, except adverts and acknowledgments, until it's acknowledged. After each
+  try it waits 2 × (delay + jitter) ticks, and then repeats it, last among its timers and oldest
+  message first. A crash loses what was held.
+- It abandons the message instead if it has made N repeats, or has forgotten the neighbor, or the
+  link's delay or jitter differs from the first try's. That message isn't rerouted or bounced.
+- N and the wait are fixed at the first try. So a held message is still repeated and acknowledged
+  after its link's retries go to 0, and one that left without retries is never acknowledged.
+- A cut link keeps its last settings. A node that starts again knows its links' settings.
+- A node acknowledges each copy before it does anything else with it, acts on the first, and discards
+  the others. Acknowledgments suffer the link's delay, jitter, loss and cuts, and don't end a silence.
+- A node remembers a message for N waits plus the jitter after acting on it, even if it forgets the
+  sender. No copy can come later than that.
+- A restarted node discards a repeat, unacknowledged, if the sender's latest advert from it, at the
+  first try, predates the restart.
+- A packet is lost only if no copy was acted on, at the first tick when it's neither held nor on the
+  link. One that's still held at the end, and hasn't crossed, is still on its way. The packets that a
+  crash loses at once are reported in order of number, whether they were held or waiting.

@@ -52,6 +52,12 @@ takes about 9 seconds to settle, and a hub with 20,000 neighbors about 4.
 Nodes are trusted not to lie, and each one's clock must not run backward over a restart.
 [NOTES.md](NOTES.md) has the timers and the other choices.
 
+The timers are fixed, so a healthy mesh can outgrow them:
+- A packet waits 600 ticks for an address. If a lookup and its answer take longer, as on a path of
+  301 links, a lone packet is always given up.
+- Adverts can be 10 ticks apart, and a neighbor is forgotten after more than 40 without one. So a
+  link with a jitter over 30 can be taken for dead again and again, though it loses nothing.
+
 ## What's proved, and what's tested
 The proofs are about one node at a time, in every state and for every message. They cover calls that
 return, and don't rule out a panic. That the simulator passes each message on unchanged, to the

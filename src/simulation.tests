@@ -187,7 +187,7 @@ test "of two live nodes with one address, neither gets the other's packets" {
   expect outcomes(text) == ["delivered: s r a x", "stale: s r heir y", "delivered: s r heir y"]
 }
 
-// These two are open questions in NOTES.md.
+// These two are the limits of the timers, which README.md gives.
 test "a lone packet is given up if its lookup and answer take over 600 ticks" {
   expect outcomes("link a b delay 300\nat 1000 send a b\nend 2000") == ["delivered: a b"]
   expect outcomes("link a b delay 301\nat 1000 send a b\nend 2000") == ["no_address: a"]
