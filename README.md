@@ -30,7 +30,8 @@ a comment. Names use letters, digits, `-` and `_`. The node that's named first i
 
 | Line | Meaning |
 |-|-|
-| `link A B [delay TICKS] [jitter TICKS] [loss PERCENT]` | Adds a two-way link, or replaces its settings. They default to 1, 0 and 0. |
+| `link A B [delay TICKS] [jitter TICKS] [loss PERCENT] [retries N]` | Adds a two-way link, or replaces its settings. They default to 1, 0, 0 and 0. N is at most 15. |
+| `retries N` | Sets the default for every `link` line, above or below. It comes once at most, without `at`. |
 | `cut A B` | Removes a link. Nodes only notice a fault by the silence. |
 | `crash A`, `start A` | Stops a node, or starts it again with no memory. |
 | `send A B [every TICKS until TICK]` | Sends one packet, or a series. |

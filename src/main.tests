@@ -204,3 +204,14 @@ test "a link that's cut and made again at tick 0 isn't reported as cut" with sce
     expect report == run_command("", input: "link a b\nend 5").stdout
   })
 }
+
+test "a link's line shows its retries, if it has any" with scenarios {
+  input = "retries 3\nat 1 link a b\nat 2 link a b retries 0\nat 3 link a b loss 5 retries 0\nend 3"
+  with_tool(() => {
+    expect run_command("", input: input).stdout.lines().filter(line => line.contains("*")) == [
+      "    1  * a is linked to b (delay 1, jitter 0, loss 0%, retries 3)",
+      "    2  * a is linked to b",
+      "    3  * a is linked to b (delay 1, jitter 0, loss 5%)",
+    ]
+  })
+}

@@ -101,7 +101,9 @@ fn Report.event(self, event: Event) -> Text {
 
 fn quality_text(quality: Quality) -> Text {
   if quality == Quality {} { return "" }
-  " (delay {quality.delay}, jitter {quality.jitter}, loss {quality.loss}%)"
+
+  retries = if quality.retries > 0 { ", retries {quality.retries}" } else { "" }
+  " (delay {quality.delay}, jitter {quality.jitter}, loss {quality.loss}%{retries})"
 }
 
 fn Report.outcome(self, journey: Journey, outcome: Outcome) -> Text {

@@ -4,9 +4,11 @@ import ./ticks { Tick }
 
 pub type Period = Size where it >= 1
 pub type Percent = Int where 0 <= it <= 100
+pub type Retries = Int where 0 <= it <= 15
 
-// A message takes `delay` ticks and up to `jitter` more, unless it's lost.
-pub data Quality { delay: Period = 1, jitter: Size = 0, loss: Percent = 0 }
+// A message takes `delay` ticks and up to `jitter` more, unless it's lost. Its sender may repeat it
+// up to `retries` times.
+pub data Quality { delay: Period = 1, jitter: Size = 0, loss: Percent = 0, retries: Retries = 0 }
 
 pub data Repeat { period: Period, until: Tick }
 
@@ -32,6 +34,9 @@ type Parser {
   steps: List<Step> = [],
   end: Tick? = none,
   seed: Size? = none,
+  default_retries: Retries? = none,
+  // The `link` lines that don't give their own retries. The default may come after them.
+  lines_with_default: Set<Size> = Set(),
 }
 
 pub fn parse(text: Str) -> Scenario {
@@ -42,6 +47,7 @@ pub fn parse(text: Str) -> Scenario {
   }
 
   end = parser.end else fail Mistake { line: none, message: "there's no `end TICK` line" }
+  parser.apply_default_retries()
   steps = parser.steps.sorted_by(step => step.at)
   scenario = Scenario { names: parser.ids.keys(), steps, end, seed: parser.seed else 0 }
   check_steps(scenario)
@@ -61,6 +67,10 @@ fn Parser.read_line(edit self, words: [Str]) {
       if @seed is not none { fail @mistake("the seed is given twice") }
       @seed = @number(seed)
     }
+    ["retries", count] => {
+      if @default_retries is not none { fail @mistake("the retries are given twice") }
+      @default_retries = @retries(count)
+    }
     ["at", tick, _, ..] => @add_step(@number(tick), words[2..])
     else => @add_step(0, words)
   }
@@ -68,7 +78,10 @@ fn Parser.read_line(edit self, words: [Str]) {
 
 fn Parser.add_step(edit self, at: Tick, words: [Str]) {
   event: Event = match words {
-    ["link", a, b, ..] => :link(@node(a), @node(b), @quality(words[3..]))
+    ["link", a, b, ..] => {
+      if not words[3..].has("retries") { @lines_with_default.add(@line) }
+      :link(@node(a), @node(b), @quality(words[3..]))
+    }
     ["cut", a, b] => :cut(@node(a), @node(b))
     ["crash", a] => :crash(@node(a))
     ["start", a] => :start(@node(a))
@@ -82,22 +95,36 @@ fn Parser.add_step(edit self, at: Tick, words: [Str]) {
   @steps.push(Step { line: @line, at, event })
 }
 
+fn Parser.apply_default_retries(edit self) {
+  retries = @default_retries else return
+  for edit step in @steps {
+    if step.event is :link(a, b, quality) and @lines_with_default.has(step.line) {
+      step.event = :link(a, b, Quality { ..quality, retries })
+    }
+  }
+}
+
 table usage(word: Str) -> Str {
-  "link"  => "`link A B [delay TICKS] [jitter TICKS] [loss PERCENT]`"
-  "cut"   => "`cut A B`"
-  "crash" => "`crash A`"
-  "start" => "`start A`"
-  "send"  => "`send A B [every TICKS until TICK]`"
-  "at"    => "`at TICK` before an event"
-  "end"   => "`end TICK` on a line of its own"
-  "seed"  => "`seed NUMBER` on a line of its own"
-  else    => "link, cut, crash, start, send, at, seed or end"
+  "link"    => "`link A B [delay TICKS] [jitter TICKS] [loss PERCENT] [retries N]`"
+  "cut"     => "`cut A B`"
+  "crash"   => "`crash A`"
+  "start"   => "`start A`"
+  "send"    => "`send A B [every TICKS until TICK]`"
+  "at"      => "`at TICK` before an event"
+  "end"     => "`end TICK` on a line of its own"
+  "seed"    => "`seed NUMBER` on a line of its own"
+  "retries" => "`retries N` on a line of its own"
+  else      => "link, cut, crash, start, send, at, retries, seed or end"
 }
 
 fn Parser.quality(self, words: [Str]) -> Quality {
   var quality = Quality {}, seen = List<Str>()
   for option in words.chunks(2) {
-    if seen.has(option[0]) { fail @mistake("the {option[0]} is given twice") }
+    if seen.has(option[0]) {
+      verb = if option[0] == "retries" { "are" } else { "is" }
+      fail @mistake("the {option[0]} {verb} given twice")
+    }
+
     seen.push(option[0])
     match option {
       ["delay", ticks] => quality.delay = @period(ticks)
@@ -105,6 +132,7 @@ fn Parser.quality(self, words: [Str]) -> Quality {
       ["loss", percent] => {
         quality.loss = Percent.of(@number(percent)) else fail @mistake("a loss is at most 100")
       }
+      ["retries", count] => quality.retries = @retries(count)
       else => fail @mistake("expected {usage("link")}")
     }
   }
@@ -120,14 +148,24 @@ fn Parser.node(edit self, name: Str) -> NodeId {
   @ids.get_or_insert(name, NodeId(@ids.size))
 }
 
-fn Parser.number(self, word: Str) -> Size {
+fn Parser.check_digits(self, word: Str) {
   if not word.bytes.all(c => c.is_digit()) { fail @mistake("`{word}` isn't a whole number") }
+}
+
+fn Parser.number(self, word: Str) -> Size {
+  @check_digits(word)
   if word.to_int() is some(number) and Size.of(number) is some(size) { return size }
   fail @mistake("{word} is too large")
 }
 
 fn Parser.period(self, word: Str) -> Period {
   Period.of(@number(word)) else fail @mistake("a delay or a period is at least 1 tick")
+}
+
+fn Parser.retries(self, word: Str) -> Retries {
+  @check_digits(word)
+  if word.to_int() is some(number) and Retries.of(number) is some(retries) { return retries }
+  fail @mistake("retries are at most 15")
 }
 
 // Refuses a step that could have no effect, since it's probably a slip.

@@ -40,7 +40,7 @@ fn complaint(line: Str) -> Text {
 
 test complaint {
   "at 50 send a b every 1 until 50" => "nothing"
-  "fly a b"                         => "expected link, cut, crash, start, send, at, seed or end"
+  "fly a b"                         => "expected link, cut, crash, start, send, at, retries, seed or end"
   "at 5"                            => "expected `at TICK` before an event"
   "cut a"                           => "expected `cut A B`"
   "link a b delay"                  => "expected {usage("link")}"
@@ -63,4 +63,31 @@ test complaint {
   "start a"                         => "that node is already running"
   "end 60"                          => "the end is given twice"
   "seed 2"                          => "the seed is given twice"
+  "link a b retries 15"             => "nothing"
+  "link a b retries 16"             => "retries are at most 15"
+  "retries 16"                      => "retries are at most 15"
+  "retries 99999999999999999999"    => "retries are at most 15"
+  "retries -1"                      => "`-1` isn't a whole number"
+  "retries"                         => "expected `retries N` on a line of its own"
+  "at 0 retries 3"                  => "expected `retries N` on a line of its own"
+  "link a b retries 1 retries 1"    => "the retries are given twice"
+}
+
+expect parse("retries 0\nretries 0\nend 1") fails Mistake {
+  line: 2,
+  message: "the retries are given twice",
+}
+
+fn retries_of_links(text: Str) -> List<Int> {
+  parse("{text}\nend 9").steps.filter_map(step => {
+    if step.event is :link(_, _, quality) { Int(quality.retries) } else { none }
+  })
+}
+
+test retries_of_links {
+  "link a b\nlink b c retries 2 loss 5"               => [0, 2]
+  "link a b\nretries 3\nat 5 link b c delay 2"        => [3, 3]
+  "link a b retries 0\nlink b c retries 7\nretries 3" => [0, 7]
+  "link a b retries 7\nat 5 link a b"                 => [7, 0]
+  "retries 3\nlink a retries"                         => [3]
 }
