@@ -49,6 +49,8 @@ pub fn Network.set_up(edit self, id: NodeId, is_up: Bool) {
 
 pub fn Network.linked_to(self, id: NodeId) -> List<NodeId> { @links[Int(id)].keys() }
 
+pub fn Network.quality(self, a: NodeId, b: NodeId) -> Quality { @links[Int(a)][b] }
+
 // Puts a message on a link, or returns why it was lost.
 pub fn Network.transmit(edit self, take transit: Transit<M>, now: Tick) -> Loss? {
   quality = @links[Int(transit.from)].get(transit.to) else return :no_link

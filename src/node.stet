@@ -2,6 +2,8 @@
 // and leaves what it wants done in its outbox.
 import ./address { Address, NodeId, distance }
 import ./contacts { Card, Contacts, PacketId, is_older, is_recent, is_renewed, keeps_cards }
+import ./receipts { Receipts, Verdict }
+import ./retries { Label, MessageId, Retries, Settings }
 import ./routing { Drop, Header, Hop, decide, is_nearest, is_progress }
 import ./ticks { Tick }
 import ./tree { Advert, Tree, describes, has_heard, is_only_heard, is_overtaken, is_placed }
@@ -28,18 +30,23 @@ pub type Message = advert(Frozen<Advert>) | packet(Packet) | lookup(Lookup)
 
 pub type Action =
   | broadcast(Advert)
-  | transmit(to: NodeId, Message)
+  | transmit(to: NodeId, Message, Label?)  // A first try, which has a label if it's held.
+  | repeat(to: NodeId, Message, Label)
+  | acknowledge(to: NodeId, MessageId)
   | deliver(PacketId, Header)
   // The rest only tell an observer what happened.
   | departed(PacketId, tree_distance: Size)
   | dropped(PacketId, Header, Drop)
   | gave_up(PacketId)
+  | abandoned(Message, Label)
   | moved(from: Address, to: Address)
   | learned(Card)
 
 pub type Node {
   pub readonly tree: Tree,
   pub readonly contacts: Contacts,
+  pub readonly retries: Retries<Message>,
+  pub readonly receipts: Receipts,
   card: Card,
   outbox: List<Action> = [],
 }
@@ -74,17 +81,18 @@ spec fn is_allowed(tree: Tree, action: Action) -> Bool {
   own = tree.position.address
   match action {
     :broadcast(advert) => describes(advert, tree)
-    :transmit(to, :packet(sent)) => is_good_hop(tree, to, sent.header)
-    :transmit(to, :lookup(_)) => tree.neighbors.get(to) is some(neighbor)
+    :transmit(to, :packet(sent), _) => is_good_hop(tree, to, sent.header)
+    :transmit(to, :lookup(_), _) => tree.neighbors.get(to) is some(neighbor)
       and (tree.position.parent == to or neighbor.position.parent == tree.id)
-    :transmit(_, :advert(_)) => false
+    :transmit(_, :advert(_), _) => false
+    :repeat(to, _, label) => tree.neighbors.has(to) and label.is_repeat
     :deliver(_, header) => header.recipient == tree.id
     :dropped(_, header, reason) => header.recipient != tree.id
       and (reason is :stale) == (header.destination == own)
       and (reason is :other_root) == (header.destination.root != own.root)
       and every _, neighbor in tree.neighbors { not is_progress(tree, header, neighbor) }
     :moved(from, to) => to == own and from != to
-    :departed(_, _) | :gave_up(_) | :learned(_) => true
+    :acknowledge(_, _) | :departed(_, _) | :gave_up(_) | :abandoned(_, _) | :learned(_) => true
   }
 }
 
@@ -172,7 +180,7 @@ spec fn still_owes(before: Node, after: Node, settled: NodeId?) -> Bool {
 // The action at `at` does what routing decides, so a node can't keep the rules by doing nothing.
 spec fn is_carried_out(tree: Tree, packet: Packet, outbox: [Action], at: Int) -> Bool {
   match decide(tree, packet.header) {
-    :forward(hop) => outbox.get(at) is some(:transmit(to, :packet(sent)))
+    :forward(hop) => outbox.get(at) is some(:transmit(to, :packet(sent), _))
       and to == hop.neighbor
       and is_passed_on(sent, packet)
     :accept => if packet.body is :traffic(id) { outbox.get(at) == :deliver(id, packet.header) }
@@ -193,7 +201,17 @@ pub proof fn hops_are_bounded(trail: [Packet], limit: Size) {
 
 pub fn Node.new(id: NodeId, now: Tick) -> Node {
   card = Card { id, address: Address { root: id }, since: now }
-  Node { tree: Tree.new(id), contacts: Contacts.new(may_have_restarted: now > 0), card }
+  Node {
+    tree: Tree.new(id),
+    contacts: Contacts.new(may_have_restarted: now > 0),
+    retries: Retries<Message>.new(id, now),
+    receipts: Receipts.new(now),
+    card,
+  }
+}
+
+pub fn Node.set_link(edit self, neighbor: NodeId, settings: Settings) {
+  @retries.set_link(neighbor, settings)
 }
 
 pub fn Node.take_actions(edit self) -> List<Action> {
@@ -212,7 +230,7 @@ pub fn Node.send(edit self, recipient: NodeId, packet: PacketId, now: Tick) {
 pub fn Node.receive(edit self, neighbor: NodeId, take message: Message, now: Tick) {
   // A message leads to one packet at most, which is the same one passed on, or else its answer.
   claim every at in (old @outbox).size..@outbox.size {
-    if @outbox[at] is :transmit(_, :packet(sent)) {
+    if @outbox[at] is :transmit(_, :packet(sent), _) {
       at == @outbox.size - 1 and match old message {
         :packet(received) => may_follow(sent, received)
         :lookup(lookup) => lookup.wanted == @tree.id and is_answer_to(sent, lookup.asker)
@@ -235,7 +253,7 @@ pub fn Node.receive(edit self, neighbor: NodeId, take message: Message, now: Tic
   // A lookup can't circle either. Its count of hops rises, and it's only passed on by a node that's
   // just that far from the asker.
   claim every at in (old @outbox).size..@outbox.size {
-    if @outbox[at] is :transmit(to, :lookup(sent)) {
+    if @outbox[at] is :transmit(to, :lookup(sent), _) {
       old message is :lookup(received) and to != neighbor and is_spread(@tree, sent, received)
     }
   }
@@ -289,6 +307,22 @@ pub fn Node.receive(edit self, neighbor: NodeId, take message: Message, now: Tic
   }
 }
 
+// Receives one copy of a message that the neighbor holds.
+pub fn Node.receive_copy(
+  edit self,
+  neighbor: NodeId,
+  take message: Message,
+  label: Label,
+  now: Tick,
+) -> Verdict {
+  verdict = @receipts.admit(label, now)
+  if verdict is not :unsure { @outbox.push(:acknowledge(neighbor, label.id)) }
+  if verdict is :first { @receive(neighbor, message, now) }
+  verdict
+}
+
+pub fn Node.receive_acknowledgment(edit self, id: MessageId) { @retries.settle(id) }
+
 // This is called once a tick, after that tick's messages have been received.
 pub fn Node.tick(edit self, now: Tick) {
   spec start = (old @outbox).size
@@ -327,7 +361,19 @@ pub fn Node.tick(edit self, now: Tick) {
       :send(packet, card) => @depart(packet, card, now)
       :give_up(packet) => @outbox.push(:gave_up(packet))
       :notify(card) => @route(@packet_for(card, :notice(@contacts.has_traffic_with(card.id))), now)
-      :look_up(wanted) => @spread(@lookup_for(wanted), none)
+      :look_up(wanted) => @spread(@lookup_for(wanted), none, now)
+    }
+  }
+
+  @receipts.tick(now)
+  @retry(now)
+}
+
+fn Node.retry(edit self, now: Tick) {
+  for task in take @retries.tick(@tree.neighbors, now) {
+    match take task {
+      :repeat(to, message, label) => @outbox.push(:repeat(to, message, label))
+      :abandon(message, label) => @outbox.push(:abandoned(message, label))
     }
   }
 }
@@ -369,7 +415,7 @@ fn Node.depart(edit self, packet: PacketId, card: Card, now: Tick) {
 // Handles a packet, and then the answer that it calls for, if any.
 fn Node.route(edit self, packet: Packet, now: Tick) {
   claim every at in (old @outbox).size..@outbox.size {
-    if @outbox[at] is :transmit(_, :packet(sent)) {
+    if @outbox[at] is :transmit(_, :packet(sent), _) {
       at == @outbox.size - 1 and may_follow(sent, packet)
     }
   }
@@ -391,7 +437,7 @@ fn Node.handle(edit self, packet: Packet, now: Tick) -> Packet? {
   // A packet only goes to a neighbor that's strictly nearer, and carries that distance as its new
   // limit. So the limit falls at every hop.
   claim every at in (old @outbox).size..@outbox.size {
-    if @outbox[at] is :transmit(to, :packet(sent)) {
+    if @outbox[at] is :transmit(to, :packet(sent), _) {
       @tree.neighbors.get(to) is some(neighbor)
         and is_progress(@tree, packet.header, neighbor)
         and sent.header.limit == distance(neighbor.position.address, packet.header.destination)
@@ -403,7 +449,7 @@ fn Node.handle(edit self, packet: Packet, now: Tick) -> Packet? {
   // It does go on, to the neighbor that routing chose, and traffic for this node is delivered.
   claim if decide(old @tree, packet.header) is :forward(hop) {
     @outbox.size == (old @outbox).size + 1
-      and @outbox[@outbox.size - 1] is :transmit(to, :packet(sent))
+      and @outbox[@outbox.size - 1] is :transmit(to, :packet(sent), _)
       and to == hop.neighbor
       and sent.body == packet.body
   }
@@ -422,8 +468,8 @@ fn Node.handle(edit self, packet: Packet, now: Tick) -> Packet? {
   match decide(@tree, packet.header) {
     :accept => @accept(packet, now)
     :forward(hop) => {
-      header = Header { ..packet.header, limit: hop.distance }
-      @outbox.push(:transmit(hop.neighbor, :packet(Packet { ..packet, header })))
+      sent = Packet { ..packet, header: Header { ..packet.header, limit: hop.distance } }
+      @outbox.push(first_try(edit @retries, @tree, hop.neighbor, :packet(sent), now))
       none
     }
     :drop(reason) => {
@@ -468,13 +514,13 @@ fn Node.confirm(edit self, card: Card, has_traffic: Bool, now: Tick) -> Packet {
 fn Node.receive_lookup(edit self, neighbor: NodeId, lookup: Lookup, now: Tick) {
   // The only packet that a lookup leads to is one answer, from the node that it's looking for.
   claim every at in (old @outbox).size..@outbox.size {
-    if @outbox[at] is :transmit(_, :packet(sent)) {
+    if @outbox[at] is :transmit(_, :packet(sent), _) {
       at == @outbox.size - 1 and lookup.wanted == @tree.id and is_answer_to(sent, lookup.asker)
     }
   }
 
   claim every at in (old @outbox).size..@outbox.size {
-    if @outbox[at] is :transmit(to, :lookup(sent)) {
+    if @outbox[at] is :transmit(to, :lookup(sent), _) {
       to != neighbor and is_spread(@tree, sent, lookup)
     }
   }
@@ -496,16 +542,28 @@ fn Node.receive_lookup(edit self, neighbor: NodeId, lookup: Lookup, now: Tick) {
   own = @tree.position.address
   origin = lookup.asker.address
   if own.root == origin.root and distance(own, origin) == lookup.hops and @is_tree_link(neighbor) {
-    @spread(lookup, neighbor)
+    @spread(lookup, neighbor, now)
   }
 }
 
-fn Node.spread(edit self, lookup: Lookup, came_from: NodeId?) {
+fn Node.spread(edit self, lookup: Lookup, came_from: NodeId?, now: Tick) {
   for id, _ in @tree.neighbors {
     if came_from != id and @is_tree_link(id) {
-      @outbox.push(:transmit(id, :lookup(Lookup { ..lookup, hops: lookup.hops + 1 })))
+      sent = Lookup { ..lookup, hops: lookup.hops + 1 }
+      @outbox.push(first_try(edit @retries, @tree, id, :lookup(sent), now))
     }
   }
+}
+
+fn first_try(
+  edit retries: Retries<Message>,
+  tree: Tree,
+  to: NodeId,
+  take message: Message,
+  now: Tick,
+) -> Action {
+  label = retries.hold(to, message, tree.neighbors[to].stamp, now)
+  :transmit(to, message, label)
 }
 
 fn Node.is_tree_link(self, id: NodeId) -> Bool {

@@ -37,11 +37,12 @@ fn from_friend(recipient: NodeId, path: [Branch], take body: Body) -> Message {
 
 fn Node.take_packets(edit self) -> List<Body> {
   @take_actions()
-    .filter_map(action => if action is :transmit(_, :packet(sent)) { sent.body } else { none })
+    .filter_map(action => if action is :transmit(_, :packet(sent), _) { sent.body } else { none })
 }
 
 fn Node.take_lookups(edit self) -> List<NodeId> {
-  @take_actions().filter_map(action => if action is :transmit(to, :lookup(_)) { to } else { none })
+  @take_actions()
+    .filter_map(action => if action is :transmit(to, :lookup(_), _) { to } else { none })
 }
 
 fn lookup(wanted: NodeId, hops: Size) -> Message {
@@ -53,7 +54,7 @@ test "the heir to an address refuses the last owner's packet, and bounces it" {
   node.receive(parent, from_friend(NodeId(99), [1], :traffic(id)), 2)
   actions = node.take_actions()
   expect actions.size == 2 and actions[0] is :dropped(_, _, :stale)
-  expect actions[1] is :transmit(_, :packet(sent)) and sent.body == :bounce(NodeId(99), at([1]))
+  expect actions[1] is :transmit(_, :packet(sent), _) and sent.body == :bounce(NodeId(99), at([1]))
   expect node.contacts.by_id.is_empty()
 }
 
@@ -166,4 +167,41 @@ test "a packet that a node sends to itself is given up, and leaves nothing behin
   for now in 0..=600 { node.tick(now) }
   expect node.take_actions().filter(action => action is not :broadcast(_)) == [:gave_up(id)]
   expect node.contacts.by_id.is_empty()
+}
+
+fn label_from(sender: NodeId) -> Label {
+  Label { id: MessageId { sender, started_at: 0, number: 0 }, advert_stamp: 0, span: 90 }
+}
+
+test "each copy is acknowledged at once, and only the first is passed on" {
+  var node = sample_node()
+  (message, label) = (lookup(NodeId(99), 2), label_from(parent))
+  _ = node.receive_copy(parent, message, label, 2)
+  expect node.take_actions() is [:acknowledge(_, _), :transmit(_, :lookup(_), _)]
+
+  _ = node.receive_copy(parent, message, Label { ..label, is_repeat: true }, 4)
+  expect node.take_actions() == [:acknowledge(parent, label.id)]
+}
+
+test "a node remembers a message for longer than it remembers the neighbor that sent it" {
+  var node = sample_node()
+  (message, label) = (from_friend(me, [1], :traffic(id)), label_from(parent))
+  expect node.receive_copy(parent, message, label, 2) == :first
+  for now in 2..92 { node.tick(now) }
+  expect node.tree.neighbors.is_empty()
+  expect node.receive_copy(parent, message, Label { ..label, is_repeat: true }, 92) == :duplicate
+}
+
+test "a repeat is the same hop, and comes last in the tick, even when the node moves" {
+  var node = sample_node()
+  node.set_link(parent, Settings { delay: 1, jitter: 0, retries: 1 })
+  node.receive(child, from_friend(NodeId(99), [9], :traffic(id)), 2)
+  [:transmit(to, message, some(label))] = node.take_actions() else panic("it's passed on and held")
+
+  node.receive(parent, advert([5, 5], sibling, 1, 4), 4)
+  node.receive(sibling, advert([9], parent, 1, 4), 4)
+  node.send(friend, PacketId(2), 4)
+  node.tick(4)
+  expect node.tree.position.address == at([9, 1])
+  expect node.take_actions().last() == :repeat(to, message, Label { ..label, is_repeat: true })
 }

@@ -16,12 +16,12 @@ table Tally  | label: Str {
 }
 
 table tally_of(outcome: Outcome) -> Tally {
-  :delivered                  => :delivered
-  :dropped(:stale, _)         => :refused
-  :dropped(_, _)              => :unroutable
-  :lost(_, _) or :sender_down => :lost
-  :no_address                 => :no_address
-  :unfinished                 => :unfinished
+  :delivered                                       => :delivered
+  :dropped(:stale, _)                              => :refused
+  :dropped(_, _)                                   => :unroutable
+  :lost(_, _) or :lost_after(_, _) or :sender_down => :lost
+  :no_address                                      => :no_address
+  :unfinished                                      => :unfinished
 }
 
 // Sums over the delivered packets that had a path when they left.
@@ -116,6 +116,9 @@ fn Report.outcome(self, journey: Journey, outcome: Outcome) -> Text {
     :lost(:noise, next) => "is lost between {here} and {@name(next)}"
     :lost(:no_link, next) => "is lost: the link between {here} and {@name(next)} is cut"
     :lost(:receiver_down, next) => "is lost: {@name(next)} is down"
+    :lost_after(tries, next) => {
+      "is lost between {here} and {@name(next)} after {tries.with_noun("try", "tries")}"
+    }
     :sender_down => "is lost: {here} is down"
     :no_address => "is given up: no address was found"
     :unfinished if journey.departure is none => "is still waiting for an address"

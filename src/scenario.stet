@@ -4,11 +4,11 @@ import ./ticks { Tick }
 
 pub type Period = Size where it >= 1
 pub type Percent = Int where 0 <= it <= 100
-pub type Retries = Int where 0 <= it <= 15
+pub type RetryCount = Int where 0 <= it <= 15
 
 // A message takes `delay` ticks and up to `jitter` more, unless it's lost. Its sender may repeat it
 // up to `retries` times.
-pub data Quality { delay: Period = 1, jitter: Size = 0, loss: Percent = 0, retries: Retries = 0 }
+pub data Quality { delay: Period = 1, jitter: Size = 0, loss: Percent = 0, retries: RetryCount = 0 }
 
 pub data Repeat { period: Period, until: Tick }
 
@@ -34,7 +34,7 @@ type Parser {
   steps: List<Step> = [],
   end: Tick? = none,
   seed: Size? = none,
-  default_retries: Retries? = none,
+  default_retries: RetryCount? = none,
   // The `link` lines that don't give their own retries. The default may come after them.
   lines_with_default: Set<Size> = Set(),
 }
@@ -162,9 +162,9 @@ fn Parser.period(self, word: Str) -> Period {
   Period.of(@number(word)) else fail @mistake("a delay or a period is at least 1 tick")
 }
 
-fn Parser.retries(self, word: Str) -> Retries {
+fn Parser.retries(self, word: Str) -> RetryCount {
   @check_digits(word)
-  if word.to_int() is some(number) and Retries.of(number) is some(retries) { return retries }
+  if word.to_int() is some(number) and RetryCount.of(number) is some(retries) { return retries }
   fail @mistake("retries are at most 15")
 }
 

@@ -4,8 +4,9 @@ import ./address { Address, NodeId }
 import ./contacts { Card, PacketId }
 import ./network { Loss, Network, Transit }
 import ./node { Action, Message, Node }
+import ./retries { Label, MessageId, Settings }
 import ./routing { Drop }
-import ./scenario { Event, Scenario }
+import ./scenario { Event, Quality, Scenario }
 import ./ticks { Tick }
 
 // How far a packet had to go when it left its sender.
@@ -26,6 +27,7 @@ pub type Outcome =
   | delivered
   | dropped(Drop, destination: Address)
   | lost(Loss, next: NodeId)
+  | lost_after(tries: Size, next: NodeId)  // On a link with retries, whatever the cause.
   | no_address
   | sender_down
   | unfinished
@@ -36,8 +38,30 @@ pub type Entry =
   | learned(NodeId, Card)
   | finished(Journey, Outcome)
 
-// How many times a message of each kind was put on a link.
+// How many times a message of each kind was put on a link, not counting repeats.
 pub data Load { adverts: Int = 0, lookups: Int = 0, notices: Int = 0, traffic: Int = 0 }
+
+fn Load.count(edit self, message: Message) {
+  match message {
+    :advert(_) => @adverts += 1
+    :lookup(_) => @lookups += 1
+    :packet(_) if traffic_in(message) is none => @notices += 1
+    :packet(_) => @traffic += 1
+  }
+}
+
+// What travels on a link.
+type Frame = plain(Message) | labeled(Frozen<Message>, Label) | acknowledgment(MessageId)
+
+// A packet's hop over a link with retries, until a copy is acted on. Its sender may hold it for
+// longer, not knowing that it has crossed.
+data Crossing {
+  id: MessageId,
+  to: NodeId,
+  tries: Size = 0,
+  is_held: Bool = true,
+  is_on_link: Bool = false,
+}
 
 pub type Simulation {
   // The tick that `step` runs next.
@@ -47,9 +71,10 @@ pub type Simulation {
   pub readonly packet_count: Size = 0,
   pub readonly load: Load = Load {},
   end: Tick,
-  network: Network<Message>,
+  network: Network<Frame>,
   schedule: Map<Tick, List<Event>>,
   journeys: Map<PacketId, Journey> = Map(),
+  crossings: Map<PacketId, Crossing> = Map(),
   entries: List<Entry> = [],
 }
 
@@ -60,7 +85,7 @@ pub fn Simulation.new(scenario: Scenario) -> Simulation {
   Simulation {
     nodes: List<Node?>.filled_by(scenario.names.size, id => Node.new(NodeId(id), 0)),
     end: scenario.end,
-    network: Network<Message>.new(scenario.names.size, scenario.seed),
+    network: Network<Frame>.new(scenario.names.size, scenario.seed),
     schedule,
   }
 }
@@ -91,12 +116,17 @@ fn Simulation.apply(edit self, event: Event) {
   if event is not :send(_, _, _) { @entries.push(:changed(event)) }
 
   match event {
-    :link(a, b, quality) => @network.link(a, b, quality)
+    :link(a, b, quality) => {
+      @network.link(a, b, quality)
+      @tell_settings(a, b)
+      @tell_settings(b, a)
+    }
     :cut(a, b) => @network.cut(a, b)
     :crash(id) => @crash(id)
     :start(id) => {
       @nodes[Int(id)] = Node.new(id, @now)
       @network.set_up(id, true)
+      for other in @network.linked_to(id) { @tell_settings(id, other) }
     }
     :send(from, to, repeat) => {
       @send(from, to)
@@ -107,11 +137,24 @@ fn Simulation.apply(edit self, event: Event) {
   }
 }
 
+fn Simulation.tell_settings(edit self, id: NodeId, other: NodeId) {
+  Quality { delay, jitter, retries, .. } = @network.quality(id, other)
+  if edit @nodes[Int(id)] is some(running) {
+    running.set_link(other, Settings { delay, jitter, retries })
+  }
+}
+
 fn Simulation.crash(edit self, id: NodeId) {
   @nodes[Int(id)] = none
   @network.set_up(id, false)
-  waiting = @journeys.filter((_, journey) => journey.from == id and journey.departure is none)
-  for packet in waiting.keys().sorted() { @finish(packet, :sender_down) }
+  last_seen_here = @journeys.filter((_, journey) => journey.route.last() == id)
+  for packet in last_seen_here.keys().sorted() {
+    if @journeys[packet].departure is none {
+      @finish(packet, :sender_down)
+    } else if @crossings.has(packet) {
+      @let_go(packet)
+    }
+  }
 }
 
 fn Simulation.send(edit self, from: NodeId, to: NodeId) {
@@ -125,8 +168,18 @@ fn Simulation.send(edit self, from: NodeId, to: NodeId) {
   }
 }
 
-fn Simulation.arrive(edit self, take transit: Transit<Message>) {
-  Transit { from, to, message } = take transit
+fn Simulation.arrive(edit self, take transit: Transit<Frame>) {
+  Transit { from, to, message: frame } = take transit
+  match take frame {
+    :plain(message) => @arrive_plain(from, to, message)
+    :labeled(message, label) => @arrive_labeled(from, to, message, label)
+    :acknowledgment(id) => if @network.obstacle(from, to) is none {
+      @running(to).receive_acknowledgment(id)
+    }
+  }
+}
+
+fn Simulation.arrive_plain(edit self, from: NodeId, to: NodeId, take message: Message) {
   traffic = traffic_in(message)
   if @network.obstacle(from, to) is some(loss) {
     if traffic is some(id) { @finish(id, :lost(loss, to)) }
@@ -136,6 +189,29 @@ fn Simulation.arrive(edit self, take transit: Transit<Message>) {
   if traffic is some(id) { @journeys[id].route.push(to) }
   @running(to).receive(from, message, @now)
   @drain_outbox(to)
+}
+
+fn Simulation.arrive_labeled(edit self, from: NodeId, to: NodeId, message: Message, label: Label) {
+  if @network.obstacle(from, to) is not none {
+    @waste_copy(message, label)
+    return
+  }
+
+  if @running(to).receive_copy(from, message, label, @now) is not :first {
+    @waste_copy(message, label)
+  } else if traffic_in(message) is some(packet) {
+    if @crossings.swap_remove(packet)?.id != label.id { panic("only one copy is acted on") }
+    @journeys[packet].route.push(to)
+  }
+
+  @drain_outbox(to)
+}
+
+// A copy has reached the end of its link, and won't be acted on.
+fn Simulation.waste_copy(edit self, message: Message, label: Label) {
+  packet = @crossing_packet(message, label) else return
+  @crossings[packet].is_on_link = false
+  @finish_if_lost(packet)
 }
 
 fn Simulation.running(self, id: NodeId) -> edit Node {
@@ -152,7 +228,16 @@ fn Simulation.carry_out(edit self, id: NodeId, take action: Action) {
       shared_advert = Frozen.of(advert)
       for to in @network.linked_to(id) { @transmit(id, to, :advert(shared_advert)) }
     }
-    :transmit(to, message) => @transmit(id, to, message)
+    :transmit(to, message, none) => @transmit(id, to, message)
+    :transmit(to, message, some(label)) => {
+      @load.count(message)
+      if traffic_in(message) is some(packet) { @crossings[packet] = Crossing { id: label.id, to } }
+      @transmit_labeled(id, to, message, label)
+    }
+    :repeat(to, message, label) => @transmit_labeled(id, to, message, label)
+    :acknowledge(to, message_id) => {
+      _ = @network.transmit(Transit { from: id, to, message: :acknowledgment(message_id) }, @now)
+    }
     :deliver(packet, _) => @finish(packet, :delivered)
     :departed(packet, tree_distance) => {
       shortest = @network.shortest_hops(id, @journeys[packet].to)
@@ -160,6 +245,9 @@ fn Simulation.carry_out(edit self, id: NodeId, take action: Action) {
     }
     :dropped(packet, header, reason) => @finish(packet, :dropped(reason, header.destination))
     :gave_up(packet) => @finish(packet, :no_address)
+    :abandoned(message, label) => {
+      if @crossing_packet(message, label) is some(packet) { @let_go(packet) }
+    }
     :moved(from, to) => @entries.push(:moved(id, from, to))
     :learned(card) => @entries.push(:learned(id, card))
   }
@@ -167,15 +255,44 @@ fn Simulation.carry_out(edit self, id: NodeId, take action: Action) {
 
 fn Simulation.transmit(edit self, from: NodeId, to: NodeId, take message: Message) {
   traffic = traffic_in(message)
-  match message {
-    :advert(_) => @load.adverts += 1
-    :lookup(_) => @load.lookups += 1
-    :packet(_) if traffic is none => @load.notices += 1
-    :packet(_) => @load.traffic += 1
-  }
-
-  loss = @network.transmit(Transit { from, to, message }, @now) else return
+  @load.count(message)
+  loss = @network.transmit(Transit { from, to, message: :plain(message) }, @now) else return
   if traffic is some(id) { @finish(id, :lost(loss, to)) }
+}
+
+fn Simulation.transmit_labeled(
+  edit self,
+  from: NodeId,
+  to: NodeId,
+  take message: Message,
+  label: Label,
+) {
+  traffic = @crossing_packet(message, label)
+  frame: Frame = :labeled(Frozen.of(message), label)
+  loss = @network.transmit(Transit { from, to, message: frame }, @now)
+  if traffic is some(packet) {
+    @crossings[packet].tries += 1
+    @crossings[packet].is_on_link = loss is none
+  }
+}
+
+// The packet in a copy, unless an earlier copy has already taken it across.
+fn Simulation.crossing_packet(self, message: Message, label: Label) -> PacketId? {
+  packet = try traffic_in(message)
+  if @crossings.get(packet)?.id == label.id { packet } else { none }
+}
+
+fn Simulation.let_go(edit self, packet: PacketId) {
+  @crossings[packet].is_held = false
+  @finish_if_lost(packet)
+}
+
+fn Simulation.finish_if_lost(edit self, packet: PacketId) {
+  crossing = @crossings[packet]
+  if crossing.is_held or crossing.is_on_link { return }
+
+  @crossings.swap_remove(packet)
+  @finish(packet, :lost_after(crossing.tries, crossing.to))
 }
 
 fn Simulation.finish(edit self, id: PacketId, take outcome: Outcome) {

@@ -8,6 +8,7 @@ fn outcomes(text: Str) -> List<Text> {
       word = match outcome {
         :dropped(reason, _) => "{reason.name}"
         :lost(loss, _) => "{loss.name}"
+        :lost_after(tries, _) => "lost at {simulation.now - 1} after {tries}"
         else => "{outcome}"
       }
 
@@ -196,4 +197,33 @@ test "a lone packet is given up if its lookup and answer take over 600 ticks" {
 test "a link that loses nothing is only taken for dead if its jitter is over 30" {
   expect move_count("link a b jitter 30\nend 20000") == 1
   expect move_count("link a b jitter 60\nend 20000") > 1
+}
+
+// The outcome of a packet that a sends to c at tick 60. Its tries on the first link leave at 60, 66
+// and 72, and each takes 3 ticks.
+fn outcome_with_retries(faults: Str) -> Text {
+  mesh = "retries 2\nlink a b delay 3\nlink b c\nat 20 send a c\nat 60 send a c\nend 200\n"
+  outcomes(mesh + faults.replace(", ", "\n"))[1]
+}
+
+test outcome_with_retries {
+  // A cut link keeps its settings.
+  "at 60 cut a b"                                   => "lost at 78 after 3: a"
+  "at 60 cut a b, at 72 link a b delay 3"           => "delivered: a b c"
+  "at 60 cut a b, at 72 link a b delay 3 retries 0" => "delivered: a b c"
+  "at 60 cut a b, at 72 link a b delay 2"           => "lost at 72 after 2: a"
+  // The packet has crossed, so it doesn't matter that a abandons it, or crashes.
+  "at 64 cut a b, at 60 link b c delay 30"          => "delivered: a b c"
+  "at 64 crash a, at 60 link b c delay 30"          => "delivered: a b c"
+  "at 64 cut a b, at 60 link b c delay 4 loss 100"  => "lost at 87 after 3: a b"
+  // A copy that's on the link outlives its sender.
+  "at 61 crash a"                                   => "delivered: a b c"
+  "at 61 crash a, at 62 cut a b"                    => "lost at 63 after 1: a"
+  "at 61 crash b, at 64 crash a"                    => "lost at 64 after 1: a"
+  "at 61 crash b, at 64 start b, at 67 crash a"     => "lost at 69 after 2: a"
+  // A restarted node takes a first try, but not a repeat.
+  "at 61 crash b, at 62 start b"                    => "other_root: a b"
+  "at 61 crash b, at 64 start b"                    => "lost at 78 after 3: a"
+  // It knows its links' settings, even those that changed while it was down.
+  "at 1 crash b, at 2 link b c retries 4, at 3 start b, at 60 cut b c" => "lost at 73 after 5: a b"
 }

@@ -153,6 +153,7 @@ fn Witness.expect_true_outcome(self, journey: Journey, outcome: Outcome, now: In
     :lost(:noise, next) => expect model.links[here][Int(next)] is some(link) and link.loss > 0
     :lost(:no_link, next) => expect not model.is_linked(here, Int(next))
     :lost(:receiver_down, next) => expect not model.is_up[Int(next)]
+    :lost_after(_, _) => panic("no link in a storm has retries")
     :sender_down =>
       expect journey.departure is none and (model.wiped.has(here) or not model.is_up[here])
     :no_address => expect journey.departure is none and now == @sent_at[journey.id] + patience
