@@ -6,6 +6,7 @@ import ./witness { watch }
 
 const village: [u8] = embed "../examples/village.mesh"
 const village_report: [u8] = embed "../examples/village.out"
+const retry_examples = embed "../examples/retries/"
 
 fn with_tool(scene: fn()) {
   scenarios.run(main, autostart: false, () => {
@@ -213,5 +214,103 @@ test "a link's line shows its retries, if it has any" with scenarios {
       "    2  * a is linked to b",
       "    3  * a is linked to b (delay 1, jitter 0, loss 5%)",
     ]
+  })
+}
+
+fn retry_example(file: Str) -> Text {
+  (_, bytes) = retry_examples.first_where(((name, _)) => name == file) else panic("it's there")
+  bytes.utf8() else panic("the examples are UTF-8")
+}
+
+test "the whole report of each example with retries" with scenarios {
+  name = each(
+    "overtaken",
+    "lost_acknowledgment",
+    "cut_links",
+    "receiver_restarts",
+    "sender_restarts",
+    "delay_changes",
+  )
+  with_tool(() => {
+    expect run_command("", input: retry_example("{name}.mesh"))
+      == CommandResult { stdout: retry_example("{name}.out") }
+  })
+}
+
+test "a summary ends with the retries too, and a link with 0 adds nothing to them" with scenarios {
+  input = "link a b\nlink b c retries 0\nretries 3\nat 10 send a c\nend 30\n"
+  summary = """
+    Address changes: 3
+    Packets: 1
+      delivered: 1
+      refused as stale: 0
+      dropped with no route: 0
+      lost to faults: 0
+      given up with no address: 0
+      unfinished at the end: 0
+    Paths: 1 of 1 were the shortest possible
+      hops: 2 taken, 2 at best, 2 by the tree alone
+      stretch: 1.00 overall, 1.00 at worst
+    At the end: 3 nodes, 1 root
+      most neighbors: 2
+      most correspondents: 1
+      deepest address: 2
+    Messages: 20 adverts, 2 lookups, 2 notices and answers, 2 traffic
+    Repeats: 0
+      acknowledgments: 3
+      discarded: 0
+      abandoned: 0
+      most held: 1
+      most repeats: none
+
+    """
+  with_tool(() => {
+    expect run_command("-s", input: input) == CommandResult { stdout: summary }
+  })
+}
+
+test "more than 15 retries is a mistake" with scenarios {
+  with_tool(() => {
+    expect run_command("", input: "link a b retries 16\nend 10\n")
+      == CommandResult { exit_code: 1, stderr: "mesh: line 1: retries are at most 15\n" }
+  })
+}
+
+test "the totals have retries only if some link ever does" with scenarios {
+  with_tool(() => {
+    unused = run_command("", input: "retries 3\nlink a b retries 0\nsend a b\nend 30")
+    expect unused == run_command("", input: "link a b\nsend a b\nend 30")
+
+    brief = run_command("", input: "at 5 link a b retries 1\nat 6 link a b\nend 30")
+    expect brief.stdout.contains("\nRepeats: 0\n")
+  })
+}
+
+// Each link has two repeats, and those between z and y come last, one in each direction.
+test "the link with the most repeats follows the order in which nodes were named" with scenarios {
+  input = """
+    retries 1
+    link z y
+    link x y
+    at 10 send x y
+    at 10 send y z
+    at 30 cut x y
+    at 30 cut y z
+    at 30 send x y every 1 until 31
+    at 35 send y z
+    at 36 send z y
+    end 45
+    """
+  with_tool(() => {
+    report = run_command("-s", input: input).stdout
+    expect report.contains("Repeats: 4\n") and report.ends_with("  most repeats: z y (2)\n")
+  })
+}
+
+test "the largest delay, jitter and retries don't overflow" with scenarios {
+  link = "link a b delay {1 << 56} jitter {1 << 56} retries 15"
+  input = "link a b\nat 10 send a b every 10 until 20\nat 20 {link}\nend 30"
+  with_tool(() => {
+    expect run_command("", input: input).stdout.contains("packet 2 from a to b is still on its way")
   })
 }

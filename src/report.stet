@@ -3,7 +3,7 @@ import unicode
 import ./address { Address, NodeId }
 import ./node { Node }
 import ./scenario { Event, Quality }
-import ./simulation { Entry, Journey, Outcome, Simulation }
+import ./simulation { Entry, Journey, Outcome, RetryLoad, Simulation }
 import ./ticks { Tick }
 
 table Tally  | label: Str {
@@ -165,7 +165,26 @@ pub fn Report.totals(self, finished: Simulation) -> Text {
   load = finished.load
   text.add("Messages: {load.adverts} adverts, {load.lookups} lookups, ")
   text.add("{load.notices} notices and answers, {load.traffic} traffic\n")
+  if finished.has_retries { text.add(@retry_totals(finished.retry_load)) }
   text
+}
+
+fn Report.retry_totals(self, load: RetryLoad) -> Text {
+  links = load.repeats.entry_list()
+  busiest = match links.min_by(link => (-link.value, link.key)) {
+    some(link) => "{@name(link.key.0)} {@name(link.key.1)} ({link.value})"
+    none => "none"
+  }
+
+  """
+    Repeats: {links.sum(link => link.value)}
+      acknowledgments: {load.acknowledgments}
+      discarded: {load.discarded}
+      abandoned: {load.abandoned}
+      most held: {load.most_held}
+      most repeats: {busiest}
+
+    """
 }
 
 fn Paths.text(self) -> Text {

@@ -50,6 +50,16 @@ fn Load.count(edit self, message: Message) {
   }
 }
 
+// What the retries have cost. Repeats and acknowledgments count when they're sent.
+pub data RetryLoad {
+  // The repeats on each link, in both directions. The lower id comes first.
+  repeats: Map<(NodeId, NodeId), Int> = Map(),
+  acknowledgments: Int = 0,
+  discarded: Int = 0,
+  abandoned: Int = 0,
+  most_held: Size = 0,
+}
+
 // What travels on a link.
 type Frame = plain(Message) | labeled(Frozen<Message>, Label) | acknowledgment(MessageId)
 
@@ -70,6 +80,9 @@ pub type Simulation {
   pub readonly nodes: List<Node?>,
   pub readonly packet_count: Size = 0,
   pub readonly load: Load = Load {},
+  // Some link has, or has had, retries.
+  pub readonly has_retries: Bool = false,
+  pub readonly retry_load: RetryLoad = RetryLoad {},
   end: Tick,
   network: Network<Frame>,
   schedule: Map<Tick, List<Event>>,
@@ -100,6 +113,7 @@ pub fn Simulation.step(edit self) -> List<Entry> {
   for index in 0..@nodes.size {
     if edit @nodes[index] is some(running) {
       running.tick(@now)
+      @retry_load.most_held = max(@retry_load.most_held, running.retries.held.size)
       @drain_outbox(NodeId(index))
     }
   }
@@ -118,6 +132,7 @@ fn Simulation.apply(edit self, event: Event) {
   match event {
     :link(a, b, quality) => {
       @network.link(a, b, quality)
+      if quality.retries > 0 { @has_retries = true }
       @tell_settings(a, b)
       @tell_settings(b, a)
     }
@@ -198,6 +213,7 @@ fn Simulation.arrive_labeled(edit self, from: NodeId, to: NodeId, message: Messa
   }
 
   if @running(to).receive_copy(from, message, label, @now) is not :first {
+    @retry_load.discarded += 1
     @waste_copy(message, label)
   } else if traffic_in(message) is some(packet) {
     if @crossings.swap_remove(packet)?.id != label.id { panic("only one copy is acted on") }
@@ -234,8 +250,12 @@ fn Simulation.carry_out(edit self, id: NodeId, take action: Action) {
       if traffic_in(message) is some(packet) { @crossings[packet] = Crossing { id: label.id, to } }
       @transmit_labeled(id, to, message, label)
     }
-    :repeat(to, message, label) => @transmit_labeled(id, to, message, label)
+    :repeat(to, message, label) => {
+      @retry_load.repeats.increment((min(id, to), max(id, to)))
+      @transmit_labeled(id, to, message, label)
+    }
     :acknowledge(to, message_id) => {
+      @retry_load.acknowledgments += 1
       _ = @network.transmit(Transit { from: id, to, message: :acknowledgment(message_id) }, @now)
     }
     :deliver(packet, _) => @finish(packet, :delivered)
@@ -246,6 +266,7 @@ fn Simulation.carry_out(edit self, id: NodeId, take action: Action) {
     :dropped(packet, header, reason) => @finish(packet, :dropped(reason, header.destination))
     :gave_up(packet) => @finish(packet, :no_address)
     :abandoned(message, label) => {
+      @retry_load.abandoned += 1
       if @crossing_packet(message, label) is some(packet) { @let_go(packet) }
     }
     :moved(from, to) => @entries.push(:moved(id, from, to))
