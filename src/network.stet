@@ -52,7 +52,7 @@ pub fn Network.linked_to(self, id: NodeId) -> List<NodeId> { @links[Int(id)].key
 pub fn Network.quality(self, a: NodeId, b: NodeId) -> Quality { @links[Int(a)][b] }
 
 // Puts a message on a link, or returns why it was lost.
-pub fn Network.transmit(edit self, take transit: Transit<M>, now: Tick) -> Loss? {
+pub inline fn Network.transmit(edit self, take transit: Transit<M>, now: Tick) -> Loss? {
   quality = @links[Int(transit.from)].get(transit.to) else return :no_link
   if quality.loss > 0 and @rng.below(100) < quality.loss { return :noise }
 

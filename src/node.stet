@@ -214,6 +214,8 @@ pub fn Node.set_link(edit self, neighbor: NodeId, settings: Settings) {
   @retries.set_link(neighbor, settings)
 }
 
+pub fn Node.has_actions(self) -> Bool { not @outbox.is_empty() }
+
 pub fn Node.take_actions(edit self) -> List<Action> {
   claim result == old @outbox
 
@@ -365,8 +367,9 @@ pub fn Node.tick(edit self, now: Tick) {
     }
   }
 
-  @receipts.tick(now)
-  @retry(now)
+  // These tests only save time, in a mesh that has no retries.
+  if not @receipts.is_empty() { @receipts.tick(now) }
+  if not @retries.is_empty() { @retry(now) }
 }
 
 fn Node.retry(edit self, now: Tick) {
@@ -555,7 +558,7 @@ fn Node.spread(edit self, lookup: Lookup, came_from: NodeId?, now: Tick) {
   }
 }
 
-fn first_try(
+inline fn first_try(
   edit retries: Retries<Message>,
   tree: Tree,
   to: NodeId,

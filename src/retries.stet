@@ -37,6 +37,7 @@ pub type Task<M> = repeat(to: NodeId, M, Label) | abandon(M, Label)
 pub type Retries<M> {
   owner: NodeId,
   started_at: Tick,
+  // The links that have had retries since this node started.
   links: Map<NodeId, Settings> = Map(),
   next_number: Int = 0,
   pub readonly held: Map<MessageId, Held<M>> = Map(),
@@ -53,7 +54,7 @@ pub fn Retries.is_empty(self) -> Bool { @held.is_empty() and @by_due.is_empty() 
 
 // Nothing removes a link, since a node can't see a cut.
 pub fn Retries.set_link(edit self, neighbor: NodeId, settings: Settings) {
-  @links[neighbor] = settings
+  if settings.retries > 0 or @links.has(neighbor) { @links[neighbor] = settings }
 }
 
 // Holds a message if its link has retries, and returns the label for its first try.

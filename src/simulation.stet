@@ -114,7 +114,7 @@ pub fn Simulation.step(edit self) -> List<Entry> {
     if edit @nodes[index] is some(running) {
       running.tick(@now)
       @retry_load.most_held = max(@retry_load.most_held, running.retries.held.size)
-      @drain_outbox(NodeId(index))
+      if running.has_actions() { @drain_outbox(NodeId(index)) }
     }
   }
 
@@ -194,7 +194,7 @@ fn Simulation.arrive(edit self, take transit: Transit<Frame>) {
   }
 }
 
-fn Simulation.arrive_plain(edit self, from: NodeId, to: NodeId, take message: Message) {
+inline fn Simulation.arrive_plain(edit self, from: NodeId, to: NodeId, take message: Message) {
   traffic = traffic_in(message)
   if @network.obstacle(from, to) is some(loss) {
     if traffic is some(id) { @finish(id, :lost(loss, to)) }
@@ -274,7 +274,7 @@ fn Simulation.carry_out(edit self, id: NodeId, take action: Action) {
   }
 }
 
-fn Simulation.transmit(edit self, from: NodeId, to: NodeId, take message: Message) {
+inline fn Simulation.transmit(edit self, from: NodeId, to: NodeId, take message: Message) {
   traffic = traffic_in(message)
   @load.count(message)
   loss = @network.transmit(Transit { from, to, message: :plain(message) }, @now) else return
