@@ -154,8 +154,8 @@ fn expect_true_links(storm: Storm, lines: [Text]) {
 }
 
 // Runs the command on a storm, checks what it prints, and returns that.
-fn checked_storm_report(seed: u64) -> Text {
-  storm = make_storm(seed)
+fn checked_storm_report(seed: u64, has_retries: Bool = false) -> Text {
+  storm = make_storm(seed, has_retries)
   seen = watch(storm)
   full = run_command("", input: storm.text).stdout
   lines = full.lines().map(line => copy line.trim())
@@ -173,6 +173,11 @@ fn checked_storm_report(seed: u64) -> Text {
 test "a storm's printed moves, refusals, paths and totals are true" (seed: u64) with scenarios {
   set_time_limit(120s)
   with_tool(() => { _ = checked_storm_report(seed) })
+}
+
+test "so are those of a storm with retries" (seed: u64) with scenarios {
+  set_time_limit(120s)
+  with_tool(() => { _ = checked_storm_report(seed, has_retries: true) })
 }
 
 test "so are those of a storm with a refusal, and a delivery that had no path" with scenarios {

@@ -44,7 +44,7 @@ pub fn expected_totals(witness: Witness) -> List<Text> {
     "  delivered: {outcomes.count(end => end is :delivered)}",
     "  refused as stale: {outcomes.count(end => end is :dropped(:stale, _))}",
     "  dropped with no route: {outcomes.count(end => end is :dropped(:dead_end | :other_root, _))}",
-    "  lost to faults: {outcomes.count(end => end is :lost(_, _) | :sender_down)}",
+    "  lost to faults: {outcomes.count(end => end is :lost(_, _) | :lost_after(_, _) | :sender_down)}",
     "  given up with no address: {outcomes.count(end => end is :no_address)}",
     "  unfinished at the end: {outcomes.count(end => end is :unfinished)}",
   ]
@@ -57,12 +57,46 @@ pub fn expected_totals(witness: Witness) -> List<Text> {
   traffic = ends.sum(((journey, outcome)) => transmissions(journey, outcome))
   others = "{load.adverts} adverts, {load.lookups} lookups, {load.notices} notices and answers"
   lines.push("Messages: {others}, {traffic} traffic")
+  if witness.storm.settings.any((_, changes) => changes.any(((_, link)) => link.retries > 0)) {
+    lines.append(retry_lines(witness))
+  }
+
   lines
 }
 
+fn retry_lines(witness: Witness) -> List<Text> {
+  records = witness.ledger.records.values()
+  var busiest = "none", most = 0
+  for a in 0..witness.run.nodes.size {
+    for b in a + 1..witness.run.nodes.size {
+      repeats = records.sum(record => {
+        is_here = (record.from, record.to) == (a, b) or (record.from, record.to) == (b, a)
+        if is_here { record.tried_at.size - 1 } else { 0 }
+      })
+
+      if repeats > most {
+        most = repeats
+        busiest = "n{a} n{b} ({repeats})"
+      }
+    }
+  }
+
+  // The ledger can't see acknowledgments, so it takes the three counts that depend on them on
+  // trust.
+  load = witness.run.retry_load
+  [
+    "Repeats: {records.sum(record => record.tried_at.size - 1)}",
+    "  acknowledgments: {load.acknowledgments}",
+    "  discarded: {load.discarded}",
+    "  abandoned: {load.abandoned}",
+    "  most held: {witness.ledger.most_held}",
+    "  most repeats: {busiest}",
+  ]
+}
+
 fn transmissions(journey: Journey, outcome: Outcome) -> Int {
-  ended_on_a_link =
-    outcome is :lost(_, _) or (outcome is :unfinished and journey.departure is not none)
+  ended_on_a_link = outcome is :lost(_, _) | :lost_after(_, _)
+    or (outcome is :unfinished and journey.departure is not none)
   journey.route.size - 1 + Int(ended_on_a_link)
 }
 

@@ -65,6 +65,11 @@ test "after any storm, the mesh settles and every connected pair can talk" (seed
   expect_recovery(make_storm(seed))
 }
 
+test "the same holds with retries" (seed: u64) {
+  set_time_limit(120s)
+  expect_recovery(make_storm(seed, has_retries: true))
+}
+
 test "a storm in which n4 restarts, and its answer to n5's late lookup is lost" {
   expect_recovery(make_storm(1845956345338013610))
 }
@@ -122,11 +127,19 @@ fn with_restarts(storm: Storm, until: Size, seed: u64) -> Scenario {
 
 test "however often nodes move, they forget each other once traffic stops" (seed: u64) {
   set_time_limit(120s)
+  expect_all_forgotten(make_storm(seed), seed)
+}
 
+test "and they forget all that they kept for retries" (seed: u64) {
+  set_time_limit(120s)
+  expect_all_forgotten(make_storm(seed, has_retries: true), seed)
+}
+
+fn expect_all_forgotten(storm: Storm, seed: u64) {
   // A packet waits and travels, its sender is remembered, and then so is the last notice's sender.
   (patience, longest_trip) = (600, 60)
   quiet_from = second_wave + 3 * patience + 2 * longest_trip
-  var run = Simulation.new(with_restarts(make_storm(seed), quiet_from + 100, seed))
+  var run = Simulation.new(with_restarts(storm, quiet_from + 100, seed))
   _ = run_until(edit run, quiet_from)
   load = run.load
   while not run.is_over() {
@@ -135,4 +148,7 @@ test "however often nodes move, they forget each other once traffic stops" (seed
   }
 
   expect run.load.lookups == load.lookups and run.load.notices == load.notices
+  for slot in run.nodes {
+    if slot is some(node) { expect node.retries.is_empty() and node.receipts.is_empty() }
+  }
 }

@@ -9,7 +9,7 @@ pub const end = 900
 
 pub const unreachable = 1000
 
-pub data Link { delay: Int, jitter: Int, loss: Int }
+pub data Link { delay: Int, jitter: Int, loss: Int, retries: Int }
 
 // How things stand at one tick, after that tick's events.
 pub data Model {
@@ -48,6 +48,8 @@ pub data Storm {
   // How things stand at each tick of the storm, and once its faults are over.
   history: List<Model> = [],
   model: Model,
+  // Each setting that each link has had, with its tick.
+  settings: Map<(Int, Int), List<(Int, Link)>> = Map(),
   restarted: Set<Int> = Set(),
   sendings: List<Sending> = [],
 }
@@ -56,11 +58,19 @@ pub fn Storm.at(self, tick: Int) -> read Model {
   if tick < @history.size { @history[tick] } else { @model }
 }
 
+// A link's settings at a tick, or its last ones if it's cut by then.
+pub fn Storm.last_settings(self, tick: Int, a: Int, b: Int) -> Link? {
+  changes = try @settings.get((min(a, b), max(a, b)))
+  (try changes.last_where(((at, _)) => at <= tick)).1
+}
+
 fn Storm.set_link(edit self, now: Int, a: Int, b: Int, link: Link?) {
   @model.links[a][b] = link
   @model.links[b][a] = link
-  if link is some(Link { delay, jitter, loss }) {
-    @text.add("at {now} link n{a} n{b} delay {delay} jitter {jitter} loss {loss}\n")
+  if link is some(set) {
+    @settings.get_or_insert((min(a, b), max(a, b)), []).push((now, set))
+    @text.add("at {now} link n{a} n{b} delay {set.delay} jitter {set.jitter} loss {set.loss}")
+    @text.add(if set.retries > 0 { " retries {set.retries}\n" } else { "\n" })
   } else {
     @text.add("at {now} cut n{a} n{b}\n")
   }
@@ -80,7 +90,11 @@ fn Storm.send(edit self, now: Int, from: Int, to: Int, period: Int, count: Int) 
   }
 }
 
-pub fn make_storm(seed: u64) -> Storm {
+fn draw_retries(edit rng: random.Rng, has_retries: Bool) -> Int {
+  if not has_retries { 0 } else if rng.chance(0.5) { rng.below(3) } else { rng.below(16) }
+}
+
+pub fn make_storm(seed: u64, has_retries: Bool = false) -> Storm {
   var rng = random.new(seed)
   size = rng.between(2, 12)
   has_crashes = rng.chance(0.6)
@@ -104,7 +118,8 @@ pub fn make_storm(seed: u64) -> Storm {
       if choice == 0 or (choice <= 2 and not is_linked and rng.chance(0.3)) {
         loss = if rng.chance(0.3) { rng.between(1, 100) } else { 0 }
         jitter = if rng.chance(0.2) { rng.below(50) } else { 0 }
-        storm.set_link(now, a, b, Link { delay: rng.between(1, 3), jitter, loss })
+        retries = draw_retries(edit rng, has_retries)
+        storm.set_link(now, a, b, Link { delay: rng.between(1, 3), jitter, loss, retries })
       } else if choice <= 2 and is_linked {
         storm.set_link(now, a, b, none)
       } else if (choice == 3 and has_crashes) or not storm.model.is_up[a] {
@@ -127,6 +142,7 @@ pub fn make_storm(seed: u64) -> Storm {
           delay: rng.between(1, 3),
           jitter: rng.below(3),
           loss: 0,
+          retries: draw_retries(edit rng, has_retries),
         })
       }
 

@@ -2,6 +2,7 @@
 // storm's model and the nodes' own state. It uses none of the program's rules or searches.
 import ./address { Address, NodeId }
 import ./contacts { Card, PacketId }
+import ./ledger { Ledger }
 import ./node { Node }
 import ./scenario
 import ./simulation { Entry, Journey, Outcome, Simulation }
@@ -12,9 +13,10 @@ const patience = 600
 pub data Sighting { at: Int, entry: Entry }
 
 pub type Witness {
-  storm: Storm,
+  pub readonly storm: Storm,
   pub readonly run: Simulation,
   pub readonly log: List<Sighting> = [],
+  pub readonly ledger: Ledger = Ledger.new(),
   // Each node's address while this tick's messages arrive, and then after its timers have run.
   before: List<Address?> = [],
   after: List<Address?>,
@@ -58,6 +60,7 @@ fn Witness.step(edit self, now: Int) {
   entries = @run.step()
   @after = @run.nodes.map(slot => slot?.tree.position.address)
   @note_queues(now)
+  @ledger.step(@storm, @run.nodes, now)
   expect entries.filter(entry => entry is :moved(_, _, _)) == @note_moves(now)
 
   for entry in entries {
@@ -153,12 +156,27 @@ fn Witness.expect_true_outcome(self, journey: Journey, outcome: Outcome, now: In
     :lost(:noise, next) => expect model.links[here][Int(next)] is some(link) and link.loss > 0
     :lost(:no_link, next) => expect not model.is_linked(here, Int(next))
     :lost(:receiver_down, next) => expect not model.is_up[Int(next)]
-    :lost_after(_, _) => panic("no link in a storm has retries")
+    :lost_after(tries, next) => @expect_true_loss(journey, tries, next, now)
     :sender_down =>
       expect journey.departure is none and (model.wiped.has(here) or not model.is_up[here])
     :no_address => expect journey.departure is none and now == @sent_at[journey.id] + patience
     :unfinished => expect now == end and (journey.departure is none) == @queued.has(journey.id)
   }
+
+  // A packet isn't left unfinished once it's lost.
+  if outcome is :unfinished and @ledger.hops_of(journey.id).last() is some(hop) {
+    expect hop.acted_at is not none or hop.released_at is none
+  }
+}
+
+// No copy was acted on, and the packet has just been let go, or else its last copy has just landed.
+fn Witness.expect_true_loss(self, journey: Journey, tries: Int, next: NodeId, now: Int) {
+  hops = @ledger.hops_of(journey.id)
+  hop = hops.last() else panic("it was never held")
+  expect journey.route.last() == NodeId(hop.from) and hop.to == Int(next)
+  expect @arrival_ticks(journey).has(hop.tried_at[0])
+  expect hop.acted_at is none and hop.tried_at.size == tries
+  expect hop.released_at is some(released) and (now == released or hop.could_arrive(@storm, now))
 }
 
 fn Witness.senders_view(self, journey: Journey) -> read Map<NodeId, Address> {
@@ -171,6 +189,15 @@ fn Witness.arrival_ticks(self, journey: Journey) -> Set<Int> {
   for hop in 1..journey.route.size {
     (from, to) = (Int(journey.route[hop - 1]), Int(journey.route[hop]))
     for start in replace(edit ticks, Set()) {
+      if @storm.last_settings(start, from, to) is some(last) and last.retries > 0 {
+        for held in @ledger.hops_of(journey.id) {
+          is_this_hop = (held.from, held.to, held.tried_at[0]) == (from, to, start)
+          if is_this_hop and held.acted_at is some(tick) { ticks.add(tick) }
+        }
+
+        continue
+      }
+
       link = @storm.at(start).links[from][to] else continue
       for tick in start + link.delay..=start + link.delay + link.jitter {
         if @storm.at(tick).is_linked(from, to) and @storm.at(tick).is_up[to] { ticks.add(tick) }
@@ -220,6 +247,11 @@ test "all that's recorded during a storm is true, and no move is left out" (seed
   _ = watch(make_storm(seed))
 }
 
+test "so is all that's recorded with retries, and no node acts twice on a message" (seed: u64) {
+  set_time_limit(120s)
+  _ = watch(make_storm(seed, has_retries: true))
+}
+
 // A check on refusals would pass if no storm had any.
 test "the first hundred storms have each of the rare cases" {
   set_time_limit(120s)
@@ -246,5 +278,41 @@ test "the first hundred storms have each of the rare cases" {
     "met another root",
     "refused by another",
     "refused by its sender",
+  ]
+}
+
+test "the first hundred storms with retries have each of their rare cases" {
+  set_time_limit(120s)
+  var cases = Set<Text>()
+  for seed in 0..100 {
+    seen = watch(make_storm(u64(seed), has_retries: true))
+    for _, record in seen.ledger.records {
+      acted_at = record.acted_at else continue
+      last_try = record.tried_at[record.tried_at.size - 1]
+      if record.tried_at.get(1) is some(second) and second < acted_at {
+        cases.add("saved by a repeat")
+      }
+
+      if record.released_at is some(tick) and tick < acted_at { cases.add("outlived its sender") }
+      for tick in acted_at + 1..=last_try {
+        if seen.storm.at(tick).wiped.has(record.to) and seen.storm.at(last_try).is_up[record.to] {
+          cases.add("repeated to a node that had acted and restarted")
+        }
+      }
+    }
+
+    for sighting in seen.log {
+      :finished(journey, :lost_after(_, _)) = sighting.entry else continue
+      is_late = seen.ledger.hops_of(journey.id).last()?.released_at != sighting.at
+      cases.add(if is_late { "lost after its sender crashed" } else { "lost when let go" })
+    }
+  }
+
+  expect cases.keys().sorted() == [
+    "lost after its sender crashed",
+    "lost when let go",
+    "outlived its sender",
+    "repeated to a node that had acted and restarted",
+    "saved by a repeat",
   ]
 }
