@@ -2,7 +2,7 @@
 // and leaves what it wants done in its outbox.
 import ./address { Address, NodeId, distance }
 import ./contacts { Card, Contacts, PacketId, is_older, is_recent, is_renewed, keeps_cards }
-import ./receipts { Receipts, Verdict }
+import ./receipts { Receipts, Verdict, is_barred, still_bars }
 import ./retries { Label, MessageId, Retries, Settings }
 import ./routing { Drop, Header, Hop, decide, is_nearest, is_progress }
 import ./ticks { Tick }
@@ -75,6 +75,9 @@ pub type Node {
 
   // No message, however late, replaces a correspondent's address with an older one.
   claim every method except [tick] { keeps_cards(old @contacts.by_id, @contacts.by_id) }
+
+  // Only time makes it forget a message that it has acted on, and not the loss of a neighbor.
+  claim every method except [tick, receive_copy] { identical(@receipts, old @receipts) }
 
 // What a node may do, given its place in the tree.
 spec fn is_allowed(tree: Tree, action: Action) -> Bool {
@@ -168,6 +171,24 @@ spec fn is_up_to_date(node: Node, card: Card) -> Bool {
   }
 }
 
+// What `receive` claims about a packet and the node's correspondents.
+spec fn is_noted(before: Node, after: Node, packet: Packet, now: Tick) -> Bool {
+  contacts = after.contacts.by_id
+  every id: NodeId {
+    contacts.has(id)
+      == (before.contacts.by_id.has(id) or shows_traffic(:packet(packet), after.tree.id, id))
+  }
+    and if packet.header.recipient == after.tree.id {
+      is_up_to_date(after, packet.sender) and match packet.body {
+        :traffic(_) => is_renewed(contacts, packet.sender.id, now)
+        :bounce(id, address) => if packet.sender.id != id and contacts.get(id) is some(contact) {
+          if contact.card?.address == address { contact.is_stale }
+        }
+        :notice(_) | :confirmation(_) => true
+      }
+    }
+}
+
 // Each notice that was owed to another node still is, unless that node is `settled`.
 spec fn still_owes(before: Node, after: Node, settled: NodeId?) -> Bool {
   every id, earlier in before.contacts.by_id {
@@ -200,6 +221,13 @@ pub proof fn hops_are_bounded(trail: [Packet], limit: Size) {
 }
 
 pub fn Node.new(id: NodeId, now: Tick) -> Node {
+  // It never acts on a repeat that it could have handled before it restarted.
+  claim every label: Label {
+    every until: Int {
+      if label.advert_stamp < now { is_barred(result.receipts, label, until) }
+    }
+  }
+
   card = Card { id, address: Address { root: id }, since: now }
   Node {
     tree: Tree.new(id),
@@ -317,6 +345,27 @@ pub fn Node.receive_copy(
   label: Label,
   now: Tick,
 ) -> Verdict {
+  spec start = (old @outbox).size
+
+  // Once it has acted on a message, it acts on no repeat of it, whatever other copies come between.
+  claim if result is :first { is_barred(@receipts, label, now + label.span) }
+  claim if label.is_repeat and is_barred(old @receipts, label, now) { result is not :first }
+  claim still_bars(old @receipts, @receipts, now)
+
+  // The acknowledgment comes first, and then a packet is dealt with as on any other link.
+  claim if result is not :unsure { @outbox.get(start) == :acknowledge(neighbor, label.id) }
+  claim if result is :first and old message is :packet(packet) {
+    is_carried_out(@tree, packet, @outbox, start + 1)
+  }
+
+  // A copy that's discarded has no other effect.
+  claim if result is not :first {
+    @outbox.size == start + Int(result is :duplicate)
+      and identical(@tree, old @tree)
+      and identical(@contacts, old @contacts)
+      and identical(@retries, old @retries)
+  }
+
   verdict = @receipts.admit(label, now)
   if verdict is not :unsure { @outbox.push(:acknowledge(neighbor, label.id)) }
   if verdict is :first { @receive(neighbor, message, now) }
@@ -356,6 +405,8 @@ pub fn Node.tick(edit self, now: Tick) {
       }
     }
   }
+
+  claim still_bars(old @receipts, @receipts, now + 1)
 
   @update_position(now)
   for task in @contacts.tick(@tree.position.address.root, now) {
@@ -431,6 +482,7 @@ fn Node.route(edit self, packet: Packet, now: Tick) {
 
   claim is_carried_out(@tree, packet, @outbox, (old @outbox).size)
   claim still_owes(old self, self, confirmer(@card, packet))
+  claim is_noted(old self, self, packet, now)
 
   answer = @handle(packet, now) else return
   _ = @handle(answer, now)
@@ -467,6 +519,8 @@ fn Node.handle(edit self, packet: Packet, now: Tick) -> Packet? {
   }
 
   claim still_owes(old self, self, confirmer(@card, packet))
+  claim is_noted(old self, self, packet, now)
+  claim if packet.header.recipient == @tree.id and packet.body is :traffic(_) { result is none }
 
   match decide(@tree, packet.header) {
     :accept => @accept(packet, now)
@@ -533,6 +587,11 @@ fn Node.receive_lookup(edit self, neighbor: NodeId, lookup: Lookup, now: Tick) {
   }
 
   claim still_owes(old self, self, none)
+  claim if lookup.wanted == @tree.id { is_up_to_date(self, lookup.asker) }
+  claim every id: NodeId {
+    @contacts.by_id.has(id)
+      == ((old @contacts.by_id).has(id) or shows_traffic(:lookup(lookup), @tree.id, id))
+  }
 
   if lookup.wanted == @tree.id {
     answer = @confirm(lookup.asker, lookup.has_traffic, now)

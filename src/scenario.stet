@@ -1,10 +1,10 @@
 // Reads the links, traffic and faults to simulate. README.md describes the format.
 import ./address { NodeId }
+import ./retries { RetryCount }
 import ./ticks { Tick }
 
 pub type Period = Size where it >= 1
 pub type Percent = Int where 0 <= it <= 100
-pub type RetryCount = Int where 0 <= it <= 15
 
 // A message takes `delay` ticks and up to `jitter` more, unless it's lost. Its sender may repeat it
 // up to `retries` times.
