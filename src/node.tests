@@ -205,3 +205,27 @@ test "a repeat is the same hop, and comes last in the tick, even when the node m
   expect node.tree.position.address == at([9, 1])
   expect node.take_actions().last() == :repeat(to, message, Label { ..label, is_repeat: true })
 }
+
+fn Node.hold_for_parent(edit self, now: Tick) -> Label {
+  @set_link(parent, Settings { delay: 1, jitter: 0, retries: 1 })
+  @receive(child, from_friend(NodeId(99), [9], :traffic(id)), now)
+  [:transmit(_, _, some(label))] = @take_actions() else panic("it's passed on and held")
+  label
+}
+
+// An advert that's heard after its sender restarts may still predate the restart.
+test "a label says when the latest advert was sent, and not when one was last heard" {
+  var node = sample_node()
+  node.receive(parent, advert([], none, 1, 5), 8)
+  node.receive(parent, advert([], none, 1, 3), 9)
+  expect node.hold_for_parent(9).advert_stamp == 5
+}
+
+test "an acknowledgment settles a message, but doesn't end a silence" {
+  var node = sample_node()
+  node.receive_acknowledgment(node.hold_for_parent(38).id)
+  expect node.retries.held.is_empty()
+
+  node.tick(41)
+  expect not node.tree.neighbors.has(parent)
+}

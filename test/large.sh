@@ -41,3 +41,24 @@ awk 'BEGIN {
 }' | "$PROGRAM" --summary > report
 expect_lines report '  delivered: 2' 'At the end: 400 nodes, 1 root' '  deepest address: 398' \
   '  hops: 400 taken, 400 at best, 400 by the tree alone'
+
+# 150 nodes lose a tenth of what crosses each link. This prints how many of 1,000 packets arrive.
+delivered_with_retries() {
+  awk -v retries="$1" 'BEGIN {
+    for (n = 0; n < 150; n++) {
+      if ((n + 1) % 15) print "link n" n, "n" n + 1, "loss 10"
+      if (n + 15 < 150) print "link n" n, "n" n + 15, "loss 10"
+    }
+    for (n = 1; n <= 20; n++) print "at 100 send n" n, "n" 150 - n, "every 20 until 1080"
+    print "retries", retries
+    print "end 2000"
+  }' | "$PROGRAM" --summary | sed -n 's/^  delivered: //p'
+}
+
+[ "$(delivered_with_retries 0)" -lt 333 ]
+[ "$(delivered_with_retries 3)" -gt 950 ]
+
+# On a long link, the sender holds 500 packets at once, and the receiver remembers 7,500.
+printf 'link a b delay 250 retries 15\nat 1000 send a b\nat 2000 send a b every 1 until 201999
+end 203000\n' | "$PROGRAM" --summary > report
+expect_lines report '  delivered: 200001' 'Repeats: 0' '  most held: 500'
