@@ -42,6 +42,23 @@ A run mostly takes time in proportion to its links and ticks: about 20 seconds a
 of 10,000 nodes over 2,000 ticks. Long addresses and large hubs cost more: a line of 2,000 nodes
 takes about 9 seconds to settle, and a hub with 20,000 neighbors about 4.
 
+## Retries
+On a link with `retries N`, a node holds each message, other than an advert or an acknowledgment,
+until its neighbor acknowledges it. It repeats the message every 2 × (delay + jitter) ticks, up to N
+times, and then abandons it. A packet is only lost there if no copy was acted on, and then its line
+ends like `is lost between a and b after 3 tries`. Nothing is resent from end to end.
+
+`Messages` counts first tries. If any link ever has retries, the totals end with these, as they do in
+[the examples](examples/retries).
+
+| Total | Meaning |
+|-|-|
+| `Repeats`, `acknowledgments` | Those sent, even if they were lost. |
+| `discarded` | Copies of a message that was already acted on, or may have been before a restart. |
+| `abandoned` | Messages given up with no acknowledgment, not counting those lost in a crash. |
+| `most held` | The most messages that one node held at the end of a tick. |
+| `most repeats` | The link with the most, in both directions, or `none`. Names and ties follow the order in which nodes were first named. |
+
 ## The rules that a node follows
 [src/node.stet](src/node.stet) joins them, and knows nothing of the simulator.
 - [tree](src/tree.stet): advertise to neighbors, and follow the shallowest one under the best root
@@ -49,6 +66,8 @@ takes about 9 seconds to settle, and a hub with 20,000 neighbors about 4.
 - [routing](src/routing.stet): accept a packet by its recipient's identity, and never by its address.
 - [contacts](src/contacts.stet): look addresses up along the tree, and repeat a notice of a move
   until it's confirmed.
+- [retries](src/retries.stet): hold a message, and repeat it until it's acknowledged or abandoned.
+- [receipts](src/receipts.stet): act on the first copy, and remember it until no other can come.
 
 Nodes are trusted not to lie, and each one's clock must not run backward over a restart.
 [NOTES.md](NOTES.md) has the timers and the other choices.
@@ -58,11 +77,14 @@ The timers are fixed, so a healthy mesh can outgrow them:
   301 links, a lone packet is always given up.
 - Adverts can be 10 ticks apart, and a neighbor is forgotten after more than 40 without one. So a
   link with a jitter over 30 can be taken for dead again and again, though it loses nothing.
+- Adverts are never repeated, so even a link with retries can be taken for dead if it loses four in
+  a row. What's held for that neighbor is then abandoned, whatever repeats it has left.
 
 ## What's proved, and what's tested
 The proofs are about one node at a time, in every state and for every message. They cover calls that
 return, and don't rule out a panic. That the simulator passes each message on unchanged, to the
-right node, is only tested.
+right node, is only tested. Apart from the last two, they're about first tries, and about the
+messages that a node acts on.
 
 **Proved**
 - **Delivery.** A node delivers a packet that it receives if, and only if, the packet names it as the
@@ -95,6 +117,16 @@ right node, is only tested.
 - **Queues.** A waiting packet is released only with the address that's held for its own recipient,
   under the sender's root, and not while that's marked stale. Another node's bounce marks it.
   Writing the address into the packet's header is only tested.
+- **Repeats.** A message that's offered for holding is held if, and only if, its link has retries.
+  When its wait ends, it's abandoned for one of the three reasons in NOTES.md, or else repeated,
+  unchanged and to the same neighbor, N times at most. An acknowledgment settles just the message
+  that it names, and none if that's from an earlier start. That a node offers each message with the
+  right advert's stamp, and that its repeats go out, oldest first, is only tested.
+- **Acting once.** After acting on a message, a node acts on no repeat of it for the span of time
+  that the message gives, whatever else it receives or forgets. Copies that keep to the link's delay
+  and jitter arrive in order, within that span. A restarted node acts on no repeat that names an
+  advert from before the restart, and acknowledges every other copy. A discarded copy has no effect
+  but its acknowledgment. That these add up to never acting twice, in a whole mesh, is only tested.
 
 Of the simulator, just one thing is proved: the graph that it keeps for finding shortest paths is
 never out of date.
@@ -102,13 +134,16 @@ never out of date.
 **Only tested,** on examples, on large meshes, and on random storms of faults against a plain model:
 - Once faults stop, each connected part settles on one tree, correspondents learn the new addresses,
   and every connected pair can exchange packets ([random_meshes.tests](src/random_meshes.tests)).
-- Once traffic stops, nodes forget their correspondents, even if they keep moving (the same file).
+- Once traffic stops, nodes forget their correspondents and all that they kept for retries, even if
+  they keep moving (the same file).
+- In a storm with retries, no message is acted on twice, each is repeated and let go when it should
+  be ([ledger.tests](src/ledger.tests)), and a packet is only called lost if no copy was acted on.
 - At every tick of a storm, the recorded moves are all the moves, a node that refuses a packet held
   its address, a packet that arrives took links that were there, and "shortest" is right for the
   tick on which it left. Each packet is counted once ([witness.tests](src/witness.tests)).
 - The command prints those moves, refusals and paths, their true totals, and each change to the links
   ([main.tests](src/main.tests)).
 - Examples alone test the scenario reader, the report's other lines, and its counts of adverts,
-  lookups and notices.
+  lookups, notices, acknowledgments, and discarded and abandoned messages.
 
-**Checked on every run:** no packet has two outcomes.
+**Checked on every run:** no packet has two outcomes, and no two copies of a packet's hop are acted on.
