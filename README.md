@@ -83,8 +83,9 @@ The timers are fixed, so a healthy mesh can outgrow them:
 ## What's proved, and what's tested
 The proofs are about one node at a time, in every state and for every message. They cover calls that
 return, and don't rule out a panic. That the simulator passes each message on unchanged, to the
-right node, is only tested. Apart from the last two, they're about first tries, and about the
-messages that a node acts on.
+right node, is only tested. On a link with retries, a hop means its first try. It's proved that a node
+routes the first copy of a packet as it would on any link, and only tested that it treats a first
+copy the same in every other way.
 
 **Proved**
 - **Delivery.** A node delivers a packet that it receives if, and only if, the packet names it as the

@@ -37,6 +37,7 @@ pub spec fn still_bars(before: Receipts, after: Receipts, from: Int) -> Bool {
 }
 
 pub fn Receipts.new(now: Tick) -> Receipts {
+  claim result.started_at == now
   claim every label: Label {
     every until: Int {
       if label.advert_stamp < now { is_barred(result, label, until) }

@@ -63,15 +63,13 @@ fn Settings.wait(self) -> Int { 2 * (@delay + @jitter) }
 
 fn Settings.span(self) -> Int { @retries * @wait() + @jitter }
 
-// A copy can arrive this many ticks after the first try left, if it's the one after `repeats`
-// waits.
+// Whether the copy that leaves after `repeats` waits can arrive `after` ticks after the first try.
 spec fn can_arrive(link: Settings, repeats: Int, after: Int) -> Bool {
   left = repeats * 2 * (link.delay + link.jitter)
   0 <= repeats <= link.retries and left + link.delay <= after <= left + link.delay + link.jitter
 }
 
-// So no repeat overtakes the first try, and none comes after its receiver has forgotten the
-// message.
+// No repeat overtakes the first try, or comes after its receiver has forgotten the message.
 pub proof fn copies_arrive_in_order_within_the_span(
   link: Settings,
   earlier: Int,
@@ -83,12 +81,18 @@ pub proof fn copies_arrive_in_order_within_the_span(
   claim earlier_at < later_at <= earlier_at + link.span()
 }
 
-pub fn Retries.new(owner: NodeId, now: Tick) -> Retries<M> { Retries { owner, started_at: now } }
+pub fn Retries.new(owner: NodeId, now: Tick) -> Retries<M> {
+  claim result.owner == owner and result.started_at == now
+
+  Retries { owner, started_at: now }
+}
 
 pub fn Retries.is_empty(self) -> Bool { @held.is_empty() and @by_due.is_empty() }
 
 // Nothing removes a link, since a node can't see a cut.
 pub fn Retries.set_link(edit self, neighbor: NodeId, settings: Settings) {
+  claim @links.get(neighbor) == settings or (settings.retries == 0 and not @links.has(neighbor))
+
   if settings.retries > 0 or @links.has(neighbor) { @links[neighbor] = settings }
 }
 
