@@ -1,18 +1,18 @@
 # Notes
 
 ## Open questions about the spec
-- **Has a node "forgotten" a neighbor that it forgot and then heard again?** Here it hasn't. Only the
-  moment when a wait ends counts, so the message is repeated. The same goes for a delay or jitter
-  that was changed and changed back.
-- **Should a restarted node acknowledge a repeat whose first try it handled after the restart?** Here
-  it doesn't, if the sender's advert from it predates the restart, since the ticket makes no
-  exception. The sender then repeats in vain, though no packet is lost by it.
+- **May a node readdress one packet to the same address twice?** Here it may not, unless it has since
+  heard that the recipient took that address anew. The ticket has no such exception, but without it
+  two nodes that hold different old addresses pass a packet back and forth forever, and no bounce
+  ever corrects them. That breaks rules 2 and 6, so the packet is refused or dropped the second time,
+  and bounces. A node can't tell whether a notice is about to break the circle, so this also ends a
+  packet that more laps would have saved.
 
 ## Rules that must always hold
 1. A node never accepts a packet that's meant for another, even if it has inherited the address.
 2. Each hop goes to the neighbor whose advertised address is nearest the destination, side links
-   included, and only if that's strictly nearer. No packet circles forever. A repeat is the same hop,
-   unchanged and to the same neighbor, even if either has moved.
+   included, and only if that's strictly nearer. No packet circles forever, even if it's readdressed.
+   A repeat is the same hop, unchanged and to the same neighbor, even if either has moved.
 3. Addresses from different roots are never compared.
 4. A node's address is its parent's with a branch number appended, and no two of a node's neighbors
    hold the same number from it.
@@ -26,6 +26,8 @@
 10. A first try is never discarded. A restarted sender's new messages are never taken for old ones,
     nor settled by old acknowledgments.
 11. Once messages stop, nodes forget everything that they kept for retries.
+12. A packet is only readdressed to an address that the node holds for that packet's own recipient.
+13. Readdressing changes neither the report nor the speed of a scenario in which nothing is readdressed.
 
 ## Other rules
 - A sender first learns an address by a lookup that spreads along the tree.
@@ -65,12 +67,27 @@
   that's running, names a node that no link does, links or sends a node to itself, or has an event
   after its end.
 
+### Readdressing
+- A node that would refuse traffic, or drop it with no route, readdresses it to the address that it
+  holds for the recipient as a correspondent. That address has to differ from the packet's, be under
+  the node's own root and not be in doubt, and some neighbor has to be nearer to it than the node is.
+  The open question above has the one exception. Notices, answers and bounces are never readdressed.
+- The packet goes on at once, whatever the last hop believed, and may be readdressed again. The new
+  address needn't be newer than the packet's, and may be one that it had before.
+- Readdressing sends no bounce, and doesn't make the node remember the recipient for longer. If the
+  packet is later refused or dropped, the report names its last address, and the bounce puts in doubt
+  the address that its sender used. The nodes that readdressed it aren't told.
+- The packet keeps its number and its sender. Its hops and route include the whole detour, while
+  "shortest" and "tree" stay as they were when it left its sender.
+
 ### On a link with retries
 - A node holds each message, except adverts and acknowledgments, until it's acknowledged. After each
   try it waits 2 × (delay + jitter) ticks, and then repeats it, last among its timers and oldest
   message first. A crash loses what was held.
 - It abandons the message instead if it has made N repeats, or has forgotten the neighbor, or the
   link's delay or jitter differs from the first try's. That message isn't rerouted or bounced.
+  Only the moment when a wait ends counts, so a neighbor that was forgotten and heard again still
+  gets the repeat, as it does if the delay or jitter was changed and changed back.
 - N and the wait are fixed at the first try. So a held message is still repeated and acknowledged
   after its link's retries go to 0, and one that left without retries is never acknowledged.
 - A cut link keeps its last settings. A node that starts again knows its links' settings.
@@ -79,7 +96,7 @@
 - A node remembers a message for N waits plus the jitter after acting on it, even if it forgets the
   sender. No copy can come later than that.
 - A restarted node discards a repeat, unacknowledged, if the sender's latest advert from it, at the
-  first try, predates the restart.
+  first try, predates the restart. It does so even if it handled that first try after the restart.
 - A packet is lost only if no copy was acted on, at the first tick when it's neither held nor on the
   link. One that's still held at the end, and hasn't crossed, is still on its way. The packets that a
   crash loses at once are reported in order of number, whether they were held or waiting.

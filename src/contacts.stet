@@ -208,6 +208,11 @@ pub fn Contacts.tick(edit self, root: NodeId, now: Tick) -> List<Task> {
   tasks
 }
 
+// A correspondent's card, if it's under `root` and isn't in doubt.
+pub fn Contacts.usable_card(self, id: NodeId, root: NodeId) -> read Card? {
+  (try @by_id.get(id)).usable_card(root)
+}
+
 fn Contact.usable_card(self, root: NodeId) -> read Card? {
   if @card is some(card) and card.address.root == root and not @is_stale { card } else { none }
 }
