@@ -77,7 +77,7 @@ fn Ledger.note_first_try(
   expect link.retries > 0 and not @records.has(id)
   @records[id] = Record { from, to, message: held.message, link, tried_at: [now] }
   @held.add(id)
-  if held.message is :packet(sent) and sent.body is :traffic(packet) {
+  if held.message is :packet(sent) and sent.body is :traffic(packet, _) {
     @by_packet.get_or_insert(packet, []).push(id)
   }
 }

@@ -159,7 +159,7 @@ fn checked_storm_report(seed: u64, has_retries: Bool = false) -> Text {
   seen = watch(storm)
   full = run_command("", input: storm.text).stdout
   lines = full.lines().map(line => copy line.trim())
-  topics = [" moves from ", " is refused ", " arrives in "]
+  topics = [" moves from ", " readdresses ", " is refused ", " arrives in "]
   expect lines.filter(line => topics.any(topic => line.contains(topic))) == expected_lines(seen)
   expect lines.count(line => line.contains("  packet ")) == storm.sendings.size
   expect_true_links(storm, lines)

@@ -2,6 +2,7 @@
 // and leaves what it wants done in its outbox.
 import ./address { Address, NodeId, distance }
 import ./contacts { Card, Contacts, PacketId, is_older, is_recent, is_renewed, keeps_cards }
+import ./detours { Detour, find_detour, first_address }
 import ./receipts { Receipts, Verdict, is_barred, still_bars }
 import ./retries { Label, MessageId, Retries, Settings }
 import ./routing { Drop, Header, Hop, decide, is_nearest, is_progress }
@@ -9,10 +10,10 @@ import ./ticks { Tick }
 import ./tree { Advert, Tree, describes, has_heard, is_only_heard, is_overtaken, is_placed }
 
 pub type Body =
-  | traffic(PacketId)
+  | traffic(PacketId, List<Detour>)
   | notice(has_traffic: Bool)  // The sender has moved. `has_traffic` is as in a Lookup.
   | confirmation(Tick)         // It has seen the recipient's card with this stamp.
-  | bounce(NodeId, Address)    // Traffic for this node, at this address, was dropped.
+  | bounce(NodeId, Address)    // Traffic for this node, sent to this address, was dropped.
 
 // Every packet carries its sender's card, so that it can be answered.
 pub data Packet { header: Header, sender: Card, body: Body }
@@ -36,6 +37,7 @@ pub type Action =
   | deliver(PacketId, Header)
   // The rest only tell an observer what happened.
   | departed(PacketId, tree_distance: Size)
+  | readdressed(PacketId, Detour)
   | dropped(PacketId, Header, Drop)
   | gave_up(PacketId)
   | abandoned(Message, Label)
@@ -94,6 +96,9 @@ spec fn is_allowed(tree: Tree, action: Action) -> Bool {
       and (reason is :stale) == (header.destination == own)
       and (reason is :other_root) == (header.destination.root != own.root)
       and every _, neighbor in tree.neighbors { not is_progress(tree, header, neighbor) }
+    :readdressed(_, detour) => detour.node == tree.id
+      and detour.card.address != detour.from
+      and detour.card.address.root == own.root
     :moved(from, to) => to == own and from != to
     :acknowledge(_, _) | :departed(_, _) | :gave_up(_) | :abandoned(_, _) | :learned(_) => true
   }
@@ -120,7 +125,7 @@ spec fn is_passed_on(sent: Packet, received: Packet) -> Bool {
 }
 
 spec fn is_traffic(packet: Packet, id: PacketId, header: Header) -> Bool {
-  packet.body == :traffic(id) and packet.header == header
+  packet.body is :traffic(carried, _) and carried == id and packet.header == header
 }
 
 spec fn is_answer(body: Body) -> Bool { body is :confirmation(_) | :bounce(_, _) }
@@ -158,7 +163,7 @@ spec fn shows_traffic(message: Message, me: NodeId, other: NodeId) -> Bool {
   match message {
     :packet(packet) => packet.header.recipient == me
       and packet.sender.id == other
-      and packet.body is :traffic(_) | :notice(true)
+      and packet.body is :traffic(_, _) | :notice(true)
     :lookup(lookup) => lookup.wanted == me and lookup.asker.id == other and lookup.has_traffic
     :advert(_) => false
   }
@@ -180,7 +185,7 @@ spec fn is_noted(before: Node, after: Node, packet: Packet, now: Tick) -> Bool {
   }
     and if packet.header.recipient == after.tree.id {
       is_up_to_date(after, packet.sender) and match packet.body {
-        :traffic(_) => is_renewed(contacts, packet.sender.id, now)
+        :traffic(_, _) => is_renewed(contacts, packet.sender.id, now)
         :bounce(id, address) => if packet.sender.id != id and contacts.get(id) is some(contact) {
           if contact.card?.address == address { contact.is_stale }
         }
@@ -204,8 +209,8 @@ spec fn is_carried_out(tree: Tree, packet: Packet, outbox: [Action], at: Int) ->
     :forward(hop) => outbox.get(at) is some(:transmit(to, :packet(sent), _))
       and to == hop.neighbor
       and is_passed_on(sent, packet)
-    :accept => if packet.body is :traffic(id) { outbox.get(at) == :deliver(id, packet.header) }
-    :drop(reason) => if packet.body is :traffic(id) {
+    :accept => if packet.body is :traffic(id, _) { outbox.get(at) == :deliver(id, packet.header) }
+    :drop(reason) => if packet.body is :traffic(id, _) {
       outbox.get(at) == :dropped(id, packet.header, reason)
     }
   }
@@ -304,7 +309,7 @@ pub fn Node.receive(edit self, neighbor: NodeId, take message: Message, now: Tic
 
   // The sender of a delivered packet is remembered for the full time, so it's told of any move.
   claim if old message is :packet(packet) and packet.header.recipient == @tree.id {
-    if packet.body is :traffic(_) { is_renewed(@contacts.by_id, packet.sender.id, now) }
+    if packet.body is :traffic(_, _) { is_renewed(@contacts.by_id, packet.sender.id, now) }
   }
 
   // A correspondent's notice or lookup is never confirmed and then ignored.
@@ -463,10 +468,10 @@ fn Node.depart(edit self, packet: PacketId, card: Card, now: Tick) {
   claim still_owes(old self, self, none)
 
   @outbox.push(:departed(packet, distance(@tree.position.address, card.address)))
-  @route(@packet_for(card, :traffic(packet)), now)
+  @route(@packet_for(card, :traffic(packet, [])), now)
 }
 
-// Handles a packet, and then the answer that it calls for, if any.
+// Handles a packet, and then the one that it leads to, if any: its answer, or itself readdressed.
 fn Node.route(edit self, packet: Packet, now: Tick) {
   claim every at in (old @outbox).size..@outbox.size {
     if @outbox[at] is :transmit(_, :packet(sent), _) {
@@ -484,8 +489,8 @@ fn Node.route(edit self, packet: Packet, now: Tick) {
   claim still_owes(old self, self, confirmer(@card, packet))
   claim is_noted(old self, self, packet, now)
 
-  answer = @handle(packet, now) else return
-  _ = @handle(answer, now)
+  next = @handle(packet, now) else return
+  _ = @handle(next, now)
 }
 
 fn Node.handle(edit self, packet: Packet, now: Tick) -> Packet? {
@@ -509,7 +514,7 @@ fn Node.handle(edit self, packet: Packet, now: Tick) -> Packet? {
       and sent.body == packet.body
   }
 
-  claim if packet.header.recipient == @tree.id and packet.body is :traffic(id) {
+  claim if packet.header.recipient == @tree.id and packet.body is :traffic(id, _) {
     @outbox.size > (old @outbox).size and @outbox[(old @outbox).size] == :deliver(id, packet.header)
   }
 
@@ -520,7 +525,7 @@ fn Node.handle(edit self, packet: Packet, now: Tick) -> Packet? {
 
   claim still_owes(old self, self, confirmer(@card, packet))
   claim is_noted(old self, self, packet, now)
-  claim if packet.header.recipient == @tree.id and packet.body is :traffic(_) { result is none }
+  claim if packet.header.recipient == @tree.id and packet.body is :traffic(_, _) { result is none }
 
   match decide(@tree, packet.header) {
     :accept => @accept(packet, now)
@@ -530,10 +535,16 @@ fn Node.handle(edit self, packet: Packet, now: Tick) -> Packet? {
       none
     }
     :drop(reason) => {
-      // Only traffic bounces. A notice is retried by its sender, and so is a lookup.
-      :traffic(id) = packet.body else return none
+      // Only traffic is readdressed or bounced. A notice is retried by its sender, as is a lookup.
+      :traffic(id, taken) = packet.body else return none
+      if find_detour(@tree, @contacts, packet.header, taken) is some(detour) {
+        @outbox.push(:readdressed(id, detour))
+        return Packet { ..packet, header: detour.header(), body: :traffic(id, taken + [detour]) }
+      }
+
       @outbox.push(:dropped(id, packet.header, reason))
-      @packet_for(packet.sender, :bounce(packet.header.recipient, packet.header.destination))
+      used = first_address(packet.header, taken)
+      @packet_for(packet.sender, :bounce(packet.header.recipient, used))
     }
   }
 }
@@ -543,7 +554,7 @@ fn Node.accept(edit self, packet: Packet, now: Tick) -> Packet? {
 
   sender = packet.sender
   match packet.body {
-    :traffic(id) => {
+    :traffic(id, _) => {
       @contacts.keep(sender.id, now)
       @outbox.push(:deliver(id, packet.header))
     }

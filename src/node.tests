@@ -51,7 +51,7 @@ fn lookup(wanted: NodeId, hops: Size) -> Message {
 
 test "the heir to an address refuses the last owner's packet, and bounces it" {
   var node = sample_node()
-  node.receive(parent, from_friend(NodeId(99), [1], :traffic(id)), 2)
+  node.receive(parent, from_friend(NodeId(99), [1], :traffic(id, [])), 2)
   actions = node.take_actions()
   expect actions.size == 2 and actions[0] is :dropped(_, _, :stale)
   expect actions[1] is :transmit(_, :packet(sent), _) and sent.body == :bounce(NodeId(99), at([1]))
@@ -68,7 +68,7 @@ test "a node that moves tells its correspondent, until the new address is confir
   confirms_new_address: Bool,
 ) {
   var node = sample_node()
-  node.receive(parent, from_friend(me, [1], :traffic(id)), 2)
+  node.receive(parent, from_friend(me, [1], :traffic(id, [])), 2)
   expect node.take_actions()[0] is :deliver(_, _)
 
   node.receive(parent, advert([], none, 4, 3), 3)
@@ -105,7 +105,7 @@ test "after a bounce, the next packet waits for a lookup" {
   node.send(friend, id, 2)
   node.receive(parent, from_friend(me, [1], :confirmation(1)), 2)
   node.tick(2)
-  expect node.take_packets() == [:traffic(id)]
+  expect node.take_packets() == [:traffic(id, [])]
 
   header = Header { recipient: me, destination: at([1]) }
   heir = Card { ..friend_card(), id: NodeId(99) }
@@ -128,13 +128,13 @@ test "a notice that overtakes the first packet isn't undone by it" {
   newer = Card { id: friend, address: at([9]), since: 1 }
   header = Header { recipient: me, destination: at([1]) }
   node.receive(parent, :packet(Packet { header, sender: newer, body: :notice(true) }), 2)
-  node.receive(parent, from_friend(me, [1], :traffic(id)), 3)
+  node.receive(parent, from_friend(me, [1], :traffic(id, [])), 3)
   expect node.contacts.by_id[friend].card == newer
 }
 
 test "a sender that this node doesn't remember is told where it is" {
   var node = sample_node()
-  node.receive(parent, from_friend(me, [1, 2], :traffic(id)), 2)
+  node.receive(parent, from_friend(me, [1, 2], :traffic(id, [])), 2)
   node.tick(2)
   expect node.take_packets() == [:notice(true)]
 }
@@ -185,7 +185,7 @@ test "each copy is acknowledged at once, and only the first is passed on" {
 
 test "a node remembers a message for longer than it remembers the neighbor that sent it" {
   var node = sample_node()
-  (message, label) = (from_friend(me, [1], :traffic(id)), label_from(parent))
+  (message, label) = (from_friend(me, [1], :traffic(id, [])), label_from(parent))
   expect node.receive_copy(parent, message, label, 2) == :first
   for now in 2..92 { node.tick(now) }
   expect node.tree.neighbors.is_empty()
@@ -195,7 +195,7 @@ test "a node remembers a message for longer than it remembers the neighbor that 
 test "a repeat is the same hop, and comes last in the tick, even when the node moves" {
   var node = sample_node()
   node.set_link(parent, Settings { delay: 1, jitter: 0, retries: 1 })
-  node.receive(child, from_friend(NodeId(99), [9], :traffic(id)), 2)
+  node.receive(child, from_friend(NodeId(99), [9], :traffic(id, [])), 2)
   [:transmit(to, message, some(label))] = node.take_actions() else panic("it's passed on and held")
 
   node.receive(parent, advert([5, 5], sibling, 1, 4), 4)
@@ -208,7 +208,7 @@ test "a repeat is the same hop, and comes last in the tick, even when the node m
 
 fn Node.hold_for_parent(edit self, now: Tick) -> Label {
   @set_link(parent, Settings { delay: 1, jitter: 0, retries: 1 })
-  @receive(child, from_friend(NodeId(99), [9], :traffic(id)), now)
+  @receive(child, from_friend(NodeId(99), [9], :traffic(id, [])), now)
   [:transmit(_, _, some(label))] = @take_actions() else panic("it's passed on and held")
   label
 }
@@ -228,4 +228,53 @@ test "an acknowledgment settles a message, but doesn't end a silence" {
 
   node.tick(41)
   expect not node.tree.neighbors.has(parent)
+}
+
+const mover = NodeId(9)
+
+// The sample node, once it has heard at tick 2 that a correspondent has moved to 0.2.7.
+fn knowing_mover() -> Node {
+  var node = sample_node()
+  header = Header { recipient: me, destination: at([1]) }
+  sender = Card { id: mover, address: at([2, 7]), since: 1 }
+  node.receive(sibling, :packet(Packet { header, sender, body: :notice(true) }), 2)
+  _ = node.take_actions()
+  node
+}
+
+test "traffic that would be refused or dropped goes on at once, with no bounce or renewal" {
+  var node = knowing_mover()
+  destination = each(at([1]), at([1, 9]), Address { root: mover })
+  header = Header { recipient: mover, destination, limit: 0 }
+  node.receive(parent, :packet(Packet { header, sender: friend_card(), body: :traffic(id, []) }), 9)
+  [:readdressed(_, detour), :transmit(to, :packet(sent), _)] =
+    node.take_actions() else panic("it's readdressed and sent on")
+
+  expect detour.from == destination and to == sibling
+  expect sent.header == Header { recipient: mover, destination: at([2, 7]), limit: 1 }
+  expect sent.sender == friend_card() and sent.body == :traffic(id, [detour])
+  expect node.contacts.by_id == knowing_mover().contacts.by_id
+}
+
+test "traffic that can still go on to an old address does" {
+  var node = knowing_mover()
+  node.receive(parent, from_friend(mover, [1, 2], :traffic(id, [])), 9)
+  expect node.take_actions() is [:transmit(to, _, _)] and to == child
+}
+
+test "notices, answers and bounces aren't readdressed" {
+  var node = knowing_mover()
+  body: Body = each(:notice(true), :confirmation(1), :bounce(child, at([4])))
+  node.receive(parent, from_friend(mover, [1], body), 9)
+  expect node.take_actions().is_empty()
+}
+
+test "a readdressed packet is refused under its last address, and bounced under its first" {
+  var node = sample_node()
+  card = Card { id: mover, address: at([1]), since: 0 }
+  detour = Detour { node: sibling, from: at([2, 7]), card }
+  node.receive(sibling, from_friend(mover, [1], :traffic(id, [detour])), 9)
+  actions = node.take_actions()
+  expect actions[0] is :dropped(_, header, :stale) and header.destination == at([1])
+  expect actions[1] is :transmit(_, :packet(sent), _) and sent.body == :bounce(mover, at([2, 7]))
 }

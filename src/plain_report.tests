@@ -7,12 +7,17 @@ fn spelled(address: Address) -> Text {
   "n{Int(address.root)}" + address.path.map(branch => ".{branch}").join("")
 }
 
-// The lines for moves, refusals and deliveries, without their indents.
+// The lines for moves, readdressings, refusals and deliveries, without their indents.
 pub fn expected_lines(witness: Witness) -> List<Text> {
   var lines = List<Text>()
   for sighting in witness.log {
     if sighting.entry is :moved(id, from, to) {
       lines.push("{sighting.at}  n{Int(id)} moves from {spelled(from)} to {spelled(to)}")
+    }
+
+    if sighting.entry is :readdressed(packet, detour) {
+      change = "from {spelled(detour.from)} to {spelled(detour.card.address)}"
+      lines.push("{sighting.at}  n{Int(detour.node)} readdresses packet {Int(packet)} {change}")
     }
 
     :finished(journey, outcome) = sighting.entry else continue

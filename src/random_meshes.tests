@@ -1,7 +1,8 @@
 // Puts random meshes through a storm of faults, and checks them against a model that knows only
 // which links and nodes are up. Everything goes through the scenario's text, as a user's would.
 import random
-import ./address { NodeId, distance }
+import ./address { Address, NodeId, distance }
+import ./contacts { PacketId }
 import ./node { Node }
 import ./scenario { Scenario, Step }
 import ./simulation { Entry, Journey, Outcome, Simulation }
@@ -50,11 +51,27 @@ fn expect_settled(run: Simulation, storm: Storm) {
   }
 }
 
+// For each packet, the sum of the distances from the nodes that readdressed it to its new
+// addresses.
+fn detour_lengths(entries: [Entry]) -> Map<PacketId, Int> {
+  var places = Map<NodeId, Address>(), lengths = Map<PacketId, Int>()
+  for entry in entries {
+    if entry is :moved(id, _, to) { places[id] = to }
+    if entry is :changed(:start(id)) { places.swap_remove(id) }
+    if entry is :readdressed(packet, detour) {
+      own = places.get(detour.node) else Address { root: detour.node }
+      lengths.get_or_insert(packet, 0) += distance(own, detour.card.address)
+    }
+  }
+
+  lengths
+}
+
 // What has to hold of any packet, even in the storm.
-fn expect_sound(journey: Journey, outcome: Outcome) {
+fn expect_sound(journey: Journey, outcome: Outcome, detour_length: Int) {
   expect (outcome is :delivered) == (journey.route.last() == journey.to)
   if journey.departure is some(departure) {
-    expect journey.hops() <= departure.tree_distance
+    expect journey.hops() <= departure.tree_distance + detour_length
   } else {
     expect journey.route == [journey.from]
   }
@@ -89,11 +106,12 @@ fn expect_recovery(storm: Storm) {
 
   hops = all_hops(model.size(), (a, b) => model.is_usable(a, b))
   along_tree = tree_hops(run)
+  detours = detour_lengths(entries)
   var finished = List<Int>()
   for entry in entries {
     :finished(journey, outcome) = entry else continue
     finished.push(Int(journey.id))
-    expect_sound(journey, outcome)
+    expect_sound(journey, outcome, detours.get(journey.id) else 0)
     if Int(journey.id) <= earlier_packets { continue }
 
     (from, to) = (Int(journey.from), Int(journey.to))

@@ -50,7 +50,7 @@ pub fn Report.count(edit self, entry: Entry) {
       @tallies.increment(tally_of(outcome))
       if outcome is :delivered { @paths.add(journey) }
     }
-    :changed(_) | :learned(_, _) => {}
+    :changed(_) | :learned(_, _) | :readdressed(_, _) => {}
   }
 }
 
@@ -80,6 +80,10 @@ pub fn Report.line(self, now: Tick, entry: Entry) -> Text? {
     :changed(event) => "* {@event(event)}"
     :moved(id, from, to) => "{@name(id)} moves from {@address(from)} to {@address(to)}"
     :learned(id, card) => "{@name(id)} learns that {@name(card.id)} is at {@address(card.address)}"
+    :readdressed(packet, detour) => {
+      "{@name(detour.node)} readdresses packet {Int(packet)} "
+        + "from {@address(detour.from)} to {@address(detour.card.address)}"
+    }
     :finished(journey, outcome) => {
       "packet {Int(journey.id)} from {@name(journey.from)} to {@name(journey.to)} "
         + @outcome(journey, outcome)

@@ -5,7 +5,7 @@ import ./tree { Neighbor, Tree }
 // The part of a packet that routing looks at.
 pub data Header {
   recipient: NodeId,
-  // Where the sender believes the recipient to be.
+  // Where the sender, or the last node to readdress the packet, believes the recipient to be.
   destination: Address,
   // The distance at which the last hop believed this one to be. The next hop has to be nearer
   // still, so even two nodes with stale views of each other can't pass a packet back and forth.

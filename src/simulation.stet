@@ -2,6 +2,7 @@
 // happens, but tells them nothing that a real node couldn't know.
 import ./address { Address, NodeId }
 import ./contacts { Card, PacketId }
+import ./detours { Detour }
 import ./network { Loss, Network, Transit }
 import ./node { Action, Message, Node }
 import ./retries { Label, MessageId, Settings }
@@ -36,6 +37,7 @@ pub type Entry =
   | changed(Event)
   | moved(NodeId, from: Address, to: Address)
   | learned(NodeId, Card)
+  | readdressed(PacketId, Detour)
   | finished(Journey, Outcome)
 
 // How many times a message of each kind was put on a link, not counting repeats.
@@ -263,6 +265,7 @@ fn Simulation.carry_out(edit self, id: NodeId, take action: Action) {
       shortest = @network.shortest_hops(id, @journeys[packet].to)
       @journeys[packet].departure = Departure { tree_distance, shortest }
     }
+    :readdressed(packet, detour) => @entries.push(:readdressed(packet, detour))
     :dropped(packet, header, reason) => @finish(packet, :dropped(reason, header.destination))
     :gave_up(packet) => @finish(packet, :no_address)
     :abandoned(message, label) => {
@@ -322,5 +325,5 @@ fn Simulation.finish(edit self, id: PacketId, take outcome: Outcome) {
 }
 
 fn traffic_in(message: Message) -> PacketId? {
-  if message is :packet(packet) and packet.body is :traffic(id) { id } else { none }
+  if message is :packet(packet) and packet.body is :traffic(id, _) { id } else { none }
 }

@@ -2,6 +2,7 @@
 // storm's model and the nodes' own state. It uses none of the program's rules or searches.
 import ./address { Address, NodeId }
 import ./contacts { Card, PacketId }
+import ./detours { Detour }
 import ./ledger { Ledger }
 import ./node { Node }
 import ./scenario
@@ -11,6 +12,9 @@ import ./storms { Storm, all_hops, end, make_storm, unreachable }
 const patience = 600
 
 pub data Sighting { at: Int, entry: Entry }
+
+// A readdressing, with its node's own address and the ones that it had learned by that moment.
+data Turn { at: Int, detour: Detour, own: Address, known: Map<NodeId, Address> }
 
 pub type Witness {
   pub readonly storm: Storm,
@@ -29,6 +33,7 @@ pub type Witness {
   // When each packet left its sender's queue, and the addresses that each node knew at those ticks.
   left_at: Map<PacketId, Int> = Map(),
   views: Map<Int, List<Map<NodeId, Address>>> = Map(),
+  turns: Map<PacketId, List<Turn>> = Map(),
 }
 
 // Runs a storm to its end. Everything in the log that's returned has been checked.
@@ -67,9 +72,11 @@ fn Witness.step(edit self, now: Int) {
     if entry is :finished(journey, outcome) {
       @expect_true_outcome(journey, outcome, now)
       @expect_true_lengths(journey)
+      @expect_true_turns(journey)
     }
 
     if entry is :learned(id, card) { @expect_news(id, card) }
+    if entry is :readdressed(packet, detour) { @note_turn(packet, detour, now) }
     @log.push(Sighting { at: now, entry })
   }
 
@@ -138,6 +145,36 @@ fn Witness.expect_news(edit self, id: NodeId, card: Card) {
   @heard[Int(id)][card.id] = index
 }
 
+fn Witness.note_turn(edit self, packet: PacketId, detour: Detour, now: Int) {
+  own = @before[Int(detour.node)] else panic("it's down")
+  pairs = @heard[Int(detour.node)].map((other, index) => (other, @careers[Int(other)][index].1))
+  @turns.get_or_insert(packet, []).push(Turn { at: now, detour, own, known: Map.of_pairs(pairs) })
+}
+
+// A packet is readdressed where it is, from the address that it has, to the one that was last
+// learned there for its own recipient.
+fn Witness.expect_true_turns(self, journey: Journey) {
+  turns = @turns.get(journey.id) else return
+  var address = @senders_view(journey)[journey.to]
+  for turn in turns {
+    to = turn.detour.card.address
+    expect turn.detour.from == address and to != address and to.root == turn.own.root
+    expect turn.known.get(journey.to) == to
+    expect @could_be_at(journey, turn.detour.node, turn.at)
+    address = to
+  }
+}
+
+fn Witness.could_be_at(self, journey: Journey, node: NodeId, now: Int) -> Bool {
+  var so_far = Journey { ..journey, route: [] }
+  for stop in journey.route {
+    so_far.route.push(stop)
+    if stop == node and @arrival_ticks(so_far).has(now) { return true }
+  }
+
+  false
+}
+
 fn Witness.expect_true_outcome(self, journey: Journey, outcome: Outcome, now: Int) {
   model = @storm.at(now)
   here = Int(journey.route[journey.route.size - 1])
@@ -151,7 +188,8 @@ fn Witness.expect_true_outcome(self, journey: Journey, outcome: Outcome, now: In
       expect here != Int(journey.to) and @arrival_ticks(journey).has(now)
       expect (reason is :stale) == (held == destination)
       expect (reason is :other_root) == (held.root != destination.root)
-      expect destination == @senders_view(journey)[journey.to]
+      readdressed_to = @turns.get(journey.id)?.last()?.detour.card.address
+      expect destination == (readdressed_to else @senders_view(journey)[journey.to])
     }
     :lost(:noise, next) => expect model.links[here][Int(next)] is some(link) and link.loss > 0
     :lost(:no_link, next) => expect not model.is_linked(here, Int(next))
