@@ -7,6 +7,7 @@ import ./witness { watch }
 const village: [u8] = embed "../examples/village.mesh"
 const village_report: [u8] = embed "../examples/village.out"
 const retry_examples = embed "../examples/retries/"
+const readdressing_examples = embed "../examples/readdressing/"
 
 fn with_tool(scene: fn()) {
   scenarios.run(main, autostart: false, () => {
@@ -317,5 +318,34 @@ test "the largest delay, jitter and retries don't overflow" with scenarios {
   input = "link a b\nat 10 send a b every 10 until 20\nat 20 {link}\nend 30"
   with_tool(() => {
     expect run_command("", input: input).stdout.contains("packet 2 from a to b is still on its way")
+  })
+}
+
+fn readdressing_example(file: Str) -> Text {
+  (_, bytes) =
+    readdressing_examples.first_where(((name, _)) => name == file) else panic("it's there")
+  bytes.utf8() else panic("the examples are UTF-8")
+}
+
+test "the whole report of each example of readdressing" with scenarios {
+  name = each(
+    "dead_end",
+    "heir_knows_nothing",
+    "heir_knows",
+    "moved_back",
+    "dropped_later",
+    "no_nearer_neighbor",
+    "in_doubt",
+  )
+  with_tool(() => {
+    expect run_command("", input: readdressing_example("{name}.mesh"))
+      == CommandResult { stdout: readdressing_example("{name}.out") }
+  })
+}
+
+test "a summary counts a packet that's readdressed to a new root" with scenarios {
+  with_tool(() => {
+    expect run_command("-s", input: readdressing_example("new_root.mesh"))
+      == CommandResult { stdout: readdressing_example("new_root.summary") }
   })
 }

@@ -54,6 +54,12 @@ pub fn expected_totals(witness: Witness) -> List<Text> {
     "  unfinished at the end: {outcomes.count(end => end is :unfinished)}",
   ]
 
+  readdressed = Set.of(witness.log.filter_map(sighting => {
+    if sighting.entry is :readdressed(packet, _) { packet } else { none }
+  }))
+
+  if readdressed.size > 0 { lines.push("Readdressed packets: {readdressed.size}") }
+
   lines.append(path_lines(ends))
   lines.append(table_lines(witness))
 

@@ -38,6 +38,7 @@ pub type Report {
   names: List<Text>,
   moves: Int = 0,
   tallies: Map<Tally, Int> = Map(),
+  readdressed: Int = 0,
   paths: Paths = Paths {},
 }
 
@@ -48,6 +49,7 @@ pub fn Report.count(edit self, entry: Entry) {
     :moved(_, _, _) => @moves += 1
     :finished(journey, outcome) => {
       @tallies.increment(tally_of(outcome))
+      if journey.was_readdressed { @readdressed += 1 }
       if outcome is :delivered { @paths.add(journey) }
     }
     :changed(_) | :learned(_, _) | :readdressed(_, _) => {}
@@ -164,6 +166,7 @@ pub fn Report.totals(self, finished: Simulation) -> Text {
   var text = "Address changes: {@moves}\nPackets: {finished.packet_count}\n"
   for tally in Tally.all { text.add("  {tally.label}: {@tallies.get(tally) else 0}\n") }
 
+  if @readdressed > 0 { text.add("Readdressed packets: {@readdressed}\n") }
   text.add(@paths.text())
   text.add(table_sizes(finished.nodes))
   load = finished.load

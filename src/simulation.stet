@@ -20,6 +20,7 @@ pub data Journey {
   // The nodes that it has reached, starting with its sender.
   route: List<NodeId>,
   departure: Departure? = none,
+  was_readdressed: Bool = false,
 }
 
 pub fn Journey.hops(self) -> Size { @route.size - 1 }
@@ -265,7 +266,10 @@ fn Simulation.carry_out(edit self, id: NodeId, take action: Action) {
       shortest = @network.shortest_hops(id, @journeys[packet].to)
       @journeys[packet].departure = Departure { tree_distance, shortest }
     }
-    :readdressed(packet, detour) => @entries.push(:readdressed(packet, detour))
+    :readdressed(packet, detour) => {
+      @journeys[packet].was_readdressed = true
+      @entries.push(:readdressed(packet, detour))
+    }
     :dropped(packet, header, reason) => @finish(packet, :dropped(reason, header.destination))
     :gave_up(packet) => @finish(packet, :no_address)
     :abandoned(message, label) => {
