@@ -227,3 +227,59 @@ test outcome_with_retries {
   // It knows its links' settings, even those that changed while it was down.
   "at 1 crash b, at 2 link b c retries 4, at 3 start b, at 60 cut b c" => "lost at 73 after 5: a b"
 }
+
+// g restarts twice and tells nobody. So x believes that it's below y, and y that it's below x.
+const crossed_cards = """
+  link r x
+  link r y
+  link y g
+  at 20 send x g
+  at 40 crash g
+  at 40 cut y g
+  at 40 link x g
+  at 50 start g
+  at 70 send y g
+  at 90 crash g
+  at 90 cut x g
+  at 90 link r g
+  at 100 start g
+
+  """
+
+test "two nodes with different old addresses don't pass a packet back and forth forever" {
+  traffic = "at 200 send x g every 500 until 700\nat 200 send y g every 500 until 700\n"
+  expect outcomes("{crossed_cards}{traffic}retries {each(0, 2)}\nend 1000")[2..] == [
+    "dead_end: x r y r x r y",
+    "dead_end: y r x r y r x",
+    "delivered: x r g",
+    "delivered: y r g",
+  ]
+}
+
+test "a sender outside such a circle gets its bounce, and finds the recipient" {
+  traffic = "link r s\nat 20 send s g\nat 200 send s g every 20 until 220\n"
+  expect outcomes("{crossed_cards}{traffic}end 250")[3..]
+    == ["dead_end: s r y r x r y", "delivered: s r g"]
+}
+
+// b sends the packet back at tick 119, just after its acknowledgment, and both are lost.
+test "a packet that turns back isn't confused with the copy that its last hop still holds" {
+  text = """
+    retries 2
+    link a b
+    link b g
+    link a c
+    link c d
+    link d g
+    link a s delay 8
+    at 30 send s g
+    at 30 send b g
+    at 70 cut b g
+    at 110 send s g
+    at 119 link a b loss 100
+    end 140
+
+    """
+  expect outcomes("{text}at 120 link a b")[2] == "delivered: s a b a c d g"
+  expect outcomes(text)[2] == "lost at 125 after 3: s a b"
+}

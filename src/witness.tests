@@ -297,6 +297,11 @@ test "the first hundred storms have each of the rare cases" {
   for seed in 0..100 {
     for sighting in watch(make_storm(u64(seed))).log {
       :finished(journey, outcome) = sighting.entry else continue
+      if journey.was_readdressed {
+        if outcome is :delivered { cases.add("readdressed and delivered") }
+        if outcome is :dropped(_, _) { cases.add("readdressed and dropped") }
+      }
+
       shortest = journey.departure?.shortest
       match outcome {
         :dropped(:stale, _) if journey.route.size == 1 => cases.add("refused by its sender")
@@ -314,6 +319,8 @@ test "the first hundred storms have each of the rare cases" {
     "beat the shortest",
     "had no path",
     "met another root",
+    "readdressed and delivered",
+    "readdressed and dropped",
     "refused by another",
     "refused by its sender",
   ]

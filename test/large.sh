@@ -62,3 +62,15 @@ delivered_with_retries() {
 printf 'link a b delay 250 retries 15\nat 1000 send a b\nat 2000 send a b every 1 until 201999
 end 203000\n' | "$PROGRAM" --summary > report
 expect_lines report '  delivered: 200001' 'Repeats: 0' '  most held: 500'
+
+# The gateway g moves from below b while 10,000 packets from 1,000 nodes are on their way to it.
+awk 'BEGIN {
+  print "link a b\nlink b g\nlink a c\nlink c d\nlink d g"
+  print "at 30 send b g\nat 70 cut b g\nend 130"
+  for (n = 0; n < 1000; n++) {
+    print "link a s" n, "delay 8"
+    print "at 30 send s" n, "g"
+    print "at 101 send s" n, "g every 1 until 110"
+  }
+}' | "$PROGRAM" --summary > report
+expect_lines report 'Packets: 11001' '  delivered: 11001' 'Readdressed packets: 10000'
