@@ -472,66 +472,70 @@ fn Node.depart(edit self, packet: PacketId, card: Card, now: Tick) {
 }
 
 // Handles a packet, and then the one that it leads to, if any: its answer, or itself readdressed.
-fn Node.route(edit self, packet: Packet, now: Tick) {
+fn Node.route(edit self, take packet: Packet, now: Tick) {
+  spec given = old packet
+
   claim every at in (old @outbox).size..@outbox.size {
     if @outbox[at] is :transmit(_, :packet(sent), _) {
-      at == @outbox.size - 1 and may_follow(sent, packet)
+      at == @outbox.size - 1 and may_follow(sent, given)
     }
   }
 
   claim every at in (old @outbox).size..@outbox.size {
     if @outbox[at] is :deliver(id, header) | :dropped(id, header, _) {
-      at == (old @outbox).size and is_traffic(packet, id, header)
+      at == (old @outbox).size and is_traffic(given, id, header)
     }
   }
 
-  claim is_carried_out(@tree, packet, @outbox, (old @outbox).size)
-  claim still_owes(old self, self, confirmer(@card, packet))
-  claim is_noted(old self, self, packet, now)
+  claim is_carried_out(@tree, given, @outbox, (old @outbox).size)
+  claim still_owes(old self, self, confirmer(@card, given))
+  claim is_noted(old self, self, given, now)
 
   next = @handle(packet, now) else return
   _ = @handle(next, now)
 }
 
-fn Node.handle(edit self, packet: Packet, now: Tick) -> Packet? {
+fn Node.handle(edit self, take packet: Packet, now: Tick) -> Packet? {
+  spec given = old packet
+
   // A packet only goes to a neighbor that's strictly nearer, and carries that distance as its new
   // limit. So the limit falls at every hop.
   claim every at in (old @outbox).size..@outbox.size {
     if @outbox[at] is :transmit(to, :packet(sent), _) {
       @tree.neighbors.get(to) is some(neighbor)
-        and is_progress(@tree, packet.header, neighbor)
-        and sent.header.limit == distance(neighbor.position.address, packet.header.destination)
-        and sent.header.destination == packet.header.destination
-        and sent.header.recipient == packet.header.recipient
+        and is_progress(@tree, given.header, neighbor)
+        and sent.header.limit == distance(neighbor.position.address, given.header.destination)
+        and sent.header.destination == given.header.destination
+        and sent.header.recipient == given.header.recipient
     }
   }
 
   // It does go on, to the neighbor that routing chose, and traffic for this node is delivered.
-  claim if decide(old @tree, packet.header) is :forward(hop) {
+  claim if decide(old @tree, given.header) is :forward(hop) {
     @outbox.size == (old @outbox).size + 1
       and @outbox[@outbox.size - 1] is :transmit(to, :packet(sent), _)
       and to == hop.neighbor
-      and sent.body == packet.body
+      and sent.body == given.body
   }
 
-  claim if packet.header.recipient == @tree.id and packet.body is :traffic(id, _) {
-    @outbox.size > (old @outbox).size and @outbox[(old @outbox).size] == :deliver(id, packet.header)
+  claim if given.header.recipient == @tree.id and given.body is :traffic(id, _) {
+    @outbox.size > (old @outbox).size and @outbox[(old @outbox).size] == :deliver(id, given.header)
   }
 
   // It only returns an answer, and an answer calls for no other.
   claim if result is some(answer) {
-    answer.sender == @card and is_answer_to(answer, packet.sender) and not is_answer(packet.body)
+    answer.sender == @card and is_answer_to(answer, given.sender) and not is_answer(given.body)
   }
 
-  claim still_owes(old self, self, confirmer(@card, packet))
-  claim is_noted(old self, self, packet, now)
-  claim if packet.header.recipient == @tree.id and packet.body is :traffic(_, _) { result is none }
+  claim still_owes(old self, self, confirmer(@card, given))
+  claim is_noted(old self, self, given, now)
+  claim if given.header.recipient == @tree.id and given.body is :traffic(_, _) { result is none }
 
   match decide(@tree, packet.header) {
     :accept => @accept(packet, now)
     :forward(hop) => {
-      sent = Packet { ..packet, header: Header { ..packet.header, limit: hop.distance } }
-      @outbox.push(first_try(edit @retries, @tree, hop.neighbor, :packet(sent), now))
+      packet.header.limit = hop.distance
+      @outbox.push(first_try(edit @retries, @tree, hop.neighbor, :packet(packet), now))
       none
     }
     :drop(reason) => {
