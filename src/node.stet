@@ -2,7 +2,7 @@
 // and leaves what it wants done in its outbox.
 import ./address { Address, NodeId, distance }
 import ./contacts { Card, Contacts, PacketId, is_older, is_recent, is_renewed, keeps_cards }
-import ./detours { Detour, find_detour, first_address }
+import ./detours { Detour, find_detour, first_address, is_new }
 import ./receipts { Receipts, Verdict, is_barred, still_bars }
 import ./retries { Label, MessageId, Retries, Settings }
 import ./routing { Drop, Header, Hop, decide, is_nearest, is_progress }
@@ -75,6 +75,11 @@ pub type Node {
       and every at in (old @outbox).size..@outbox.size { @outbox[at] is not :moved(_, _) }
   }
 
+  // A node only readdresses a packet that it has received, and never one as it leaves its queue.
+  claim every method except [receive, receive_copy, route, handle] {
+    every at in (old @outbox).size..@outbox.size { @outbox[at] is not :readdressed(_, _) }
+  }
+
   // No message, however late, replaces a correspondent's address with an older one.
   claim every method except [tick] { keeps_cards(old @contacts.by_id, @contacts.by_id) }
 
@@ -124,6 +129,21 @@ spec fn is_passed_on(sent: Packet, received: Packet) -> Bool {
     and if received.header.limit is some(earlier) { limit < earlier }
 }
 
+// The same traffic, on one more detour, which it hasn't taken before.
+spec fn is_readdressed(sent: Packet, received: Packet) -> Bool {
+  sent.sender == received.sender
+    and sent.header.recipient == received.header.recipient
+    and received.body is :traffic(id, before)
+    and sent.body is :traffic(sent_id, after)
+    and sent_id == id
+    and after.last() is some(detour)
+    and after == before + [detour]
+    and is_new(detour, before)
+    and detour.from == received.header.destination
+    and detour.card.id == received.header.recipient
+    and detour.card.address == sent.header.destination
+}
+
 spec fn is_traffic(packet: Packet, id: PacketId, header: Header) -> Bool {
   packet.body is :traffic(carried, _) and carried == id and packet.header == header
 }
@@ -136,10 +156,45 @@ spec fn is_answer_to(sent: Packet, asker: Card) -> Bool {
     and sent.header.destination == asker.address
 }
 
-// A packet is passed on or answered, but an answer is never answered. So every exchange ends.
+// A packet goes on or is answered, but an answer is never answered. So every exchange ends.
 spec fn may_follow(sent: Packet, received: Packet) -> Bool {
   is_passed_on(sent, received)
-    or (is_answer_to(sent, received.sender) and not is_answer(received.body))
+    or is_readdressed(sent, received)
+    or (is_answer_to(sent, received.sender)
+      and not is_answer(received.body)
+      and is_true_bounce(sent.body, received))
+}
+
+// Any answer to traffic is a bounce, which names the address that its sender used.
+spec fn is_true_bounce(answer: Body, received: Packet) -> Bool {
+  if received.body is :traffic(_, taken) {
+    answer == :bounce(received.header.recipient, first_address(received.header, taken))
+  }
+}
+
+// Only this packet is readdressed, and only to the address that the node holds for its recipient.
+// The node does nothing more than send it on, so it neither bounces it nor renews the recipient.
+spec fn readdresses_only(packet: Packet, before: Node, after: Node) -> Bool {
+  every at in before.outbox.size..after.outbox.size {
+    if after.outbox[at] is :readdressed(id, detour) {
+      at == before.outbox.size
+        and after.outbox.size <= at + 2
+        and is_traffic(packet, id, packet.header)
+        and detour.from == packet.header.destination
+        and packet.header.recipient != before.tree.id
+        and before.contacts.by_id.get(packet.header.recipient)?.card == detour.card
+        and identical(after.contacts, before.contacts)
+    }
+  }
+}
+
+// A packet only tells a node where its sender is. One that it bounces to itself has its own card.
+spec fn learns_only(sender: NodeId, before: Node, after: Node) -> Bool {
+  every id: NodeId {
+    id == sender
+      or id == before.tree.id
+      or after.contacts.by_id.get(id)?.card == before.contacts.by_id.get(id)?.card
+  }
 }
 
 spec fn is_spread(tree: Tree, sent: Lookup, received: Lookup) -> Bool {
@@ -204,25 +259,56 @@ spec fn still_owes(before: Node, after: Node, settled: NodeId?) -> Bool {
 }
 
 // The action at `at` does what routing decides, so a node can't keep the rules by doing nothing.
-spec fn is_carried_out(tree: Tree, packet: Packet, outbox: [Action], at: Int) -> Bool {
+spec fn is_carried_out(
+  tree: Tree,
+  contacts: Contacts,
+  packet: Packet,
+  outbox: [Action],
+  at: Int,
+) -> Bool {
   match decide(tree, packet.header) {
     :forward(hop) => outbox.get(at) is some(:transmit(to, :packet(sent), _))
       and to == hop.neighbor
       and is_passed_on(sent, packet)
     :accept => if packet.body is :traffic(id, _) { outbox.get(at) == :deliver(id, packet.header) }
-    :drop(reason) => if packet.body is :traffic(id, _) {
-      outbox.get(at) == :dropped(id, packet.header, reason)
+    :drop(reason) => if packet.body is :traffic(id, taken) {
+      match find_detour(tree, contacts, packet.header, taken) {
+        none => outbox.get(at) == :dropped(id, packet.header, reason)
+        some(detour) => outbox.get(at) == :readdressed(id, detour)
+          and outbox.get(at + 1) is some(:transmit(_, :packet(sent), _))
+          and is_readdressed(sent, packet)
+          and sent.body is :traffic(_, after)
+          and after.last() == detour
+      }
     }
   }
 }
 
-// A packet can't circle: whatever the nodes on its way believe, its first limit bounds its hops.
+// Between detours, a packet can't circle: whatever nodes believe, its first limit bounds its hops.
 pub proof fn hops_are_bounded(trail: [Packet], limit: Size) {
   require trail.size > 0 and trail[0].header.limit == limit
   require every at in 1..trail.size { is_passed_on(trail[at], trail[at - 1]) }
   claim trail.size <= limit + 1
 
   if trail.size > 1 and trail[1].header.limit is some(next) { hops_are_bounded(trail[1..], next) }
+}
+
+// Nor can it circle by detours, since it never takes one twice. However many it takes, it's still
+// the same packet, and knows the address that its sender used.
+pub proof fn detours_never_repeat(trail: [Packet], id: PacketId) {
+  require trail.size > 0 and trail[0].body == :traffic(id, [])
+  require every at in 1..trail.size {
+    is_passed_on(trail[at], trail[at - 1]) or is_readdressed(trail[at], trail[at - 1])
+  }
+
+  spec last = trail[trail.size - 1]
+  claim last.sender == trail[0].sender and last.header.recipient == trail[0].header.recipient
+  claim last.body is :traffic(last_id, taken)
+    and last_id == id
+    and first_address(last.header, taken) == trail[0].header.destination
+    and every at in 0..taken.size { is_new(taken[at], taken[..at]) }
+
+  if trail.size > 1 { detours_never_repeat(trail[..trail.size - 1], id) }
 }
 
 pub fn Node.new(id: NodeId, now: Tick) -> Node {
@@ -263,7 +349,7 @@ pub fn Node.send(edit self, recipient: NodeId, packet: PacketId, now: Tick) {
 }
 
 pub fn Node.receive(edit self, neighbor: NodeId, take message: Message, now: Tick) {
-  // A message leads to one packet at most, which is the same one passed on, or else its answer.
+  // A message leads to one packet at most, which is the same one sent on, or else its answer.
   claim every at in (old @outbox).size..@outbox.size {
     if @outbox[at] is :transmit(_, :packet(sent), _) {
       at == @outbox.size - 1 and match old message {
@@ -275,7 +361,13 @@ pub fn Node.receive(edit self, neighbor: NodeId, take message: Message, now: Tic
   }
 
   claim if old message is :packet(packet) {
-    is_carried_out(@tree, packet, @outbox, (old @outbox).size)
+    is_carried_out(@tree, old @contacts, packet, @outbox, (old @outbox).size)
+  }
+
+  claim if old message is :packet(packet) {
+    readdresses_only(packet, old self, self)
+  } else {
+    every at in (old @outbox).size..@outbox.size { @outbox[at] is not :readdressed(_, _) }
   }
 
   // Only the packet that came is delivered or dropped, just once, and under its own header.
@@ -360,7 +452,7 @@ pub fn Node.receive_copy(
   // The acknowledgment comes first, and then a packet is dealt with as on any other link.
   claim if result is not :unsure { @outbox.get(start) == :acknowledge(neighbor, label.id) }
   claim if result is :first and old message is :packet(packet) {
-    is_carried_out(@tree, packet, @outbox, start + 1)
+    is_carried_out(@tree, old @contacts, packet, @outbox, start + 1)
   }
 
   // A copy that's discarded has no other effect.
@@ -414,7 +506,15 @@ pub fn Node.tick(edit self, now: Tick) {
   claim still_bars(old @receipts, @receipts, now + 1)
 
   @update_position(now)
-  for task in @contacts.tick(@tree.position.address.root, now) {
+  tasks = @contacts.tick(@tree.position.address.root, now)
+  spec released = self
+  prove every task in tasks {
+    if task is :send(_, card) { @contacts.by_id.get(card.id)?.card == card }
+  }
+
+  for task in tasks {
+    invariant learns_only(@tree.id, released, self)
+
     match task {
       :send(packet, card) => @depart(packet, card, now)
       :give_up(packet) => @outbox.push(:gave_up(packet))
@@ -465,6 +565,8 @@ fn Node.lookup_for(self, wanted: NodeId) -> Lookup {
 
 fn Node.depart(edit self, packet: PacketId, card: Card, now: Tick) {
   proved require card.address.root == @tree.position.address.root
+  proved require card.id == @tree.id or @contacts.by_id.get(card.id)?.card == card
+  claim learns_only(@tree.id, old self, self)
   claim still_owes(old self, self, none)
 
   @outbox.push(:departed(packet, distance(@tree.position.address, card.address)))
@@ -487,7 +589,9 @@ fn Node.route(edit self, take packet: Packet, now: Tick) {
     }
   }
 
-  claim is_carried_out(@tree, given, @outbox, (old @outbox).size)
+  claim is_carried_out(@tree, old @contacts, given, @outbox, (old @outbox).size)
+  claim readdresses_only(given, old self, self)
+  claim learns_only(given.sender.id, old self, self)
   claim still_owes(old self, self, confirmer(@card, given))
   claim is_noted(old self, self, given, now)
 
@@ -522,11 +626,20 @@ fn Node.handle(edit self, take packet: Packet, now: Tick) -> Packet? {
     @outbox.size > (old @outbox).size and @outbox[(old @outbox).size] == :deliver(id, given.header)
   }
 
-  // It only returns an answer, and an answer calls for no other.
-  claim if result is some(answer) {
-    answer.sender == @card and is_answer_to(answer, given.sender) and not is_answer(given.body)
+  // It returns a packet that can go on, or an answer. Neither calls for another.
+  claim if result is some(next) {
+    if next.body is :traffic(_, _) {
+      is_readdressed(next, given) and decide(@tree, next.header) is :forward(_)
+    } else {
+      next.sender == @card
+        and is_answer_to(next, given.sender)
+        and not is_answer(given.body)
+        and is_true_bounce(next.body, given)
+    }
   }
 
+  claim readdresses_only(given, old self, self)
+  claim learns_only(given.sender.id, old self, self)
   claim still_owes(old self, self, confirmer(@card, given))
   claim is_noted(old self, self, given, now)
   claim if given.header.recipient == @tree.id and given.body is :traffic(_, _) { result is none }
