@@ -20,9 +20,11 @@ The [first report](examples/village.out) has lines like these, then each node's 
        79  well learns that farm is at mill.2.2.2.3
       174  packet 4 from farm to well is refused by pump, which now holds mill.2.3
 
-`tree` is the distance between the two addresses, and *stretch* is hops taken over the shortest.
-It exits with 1 for a mistake in the scenario, 2 for a wrong option or a file that it can't read,
-and 3 if it can't write the report, or 141 if that's because a pipe was closed.
+`tree` is the distance between the two addresses as the packet left, and *stretch* is hops taken over
+the shortest.
+
+The command exits with 1 for a mistake in the scenario, 2 for a wrong option or a file that it can't
+read, and 3 if it can't write the report, or 141 if that's because a pipe was closed.
 
 ## Scenarios
 Time is in ticks. An event happens at tick 0 unless its line begins with `at TICK`, and `#` starts
@@ -59,6 +61,17 @@ ends like `is lost between a and b after 3 tries`. Nothing is resent from end to
 | `most held` | The most messages that one node held at the end of a tick. |
 | `most repeats` | The link with the most, in both directions, or `none`. Names and ties follow the order in which nodes were first named. |
 
+## Readdressing
+A node that would refuse or drop a packet sends it on instead, if it holds another usable address for
+that recipient as a correspondent. [The examples](examples/readdressing) have lines like these.
+
+      119  b readdresses packet 3 from a.1.2 to a.2.2.1
+      123  packet 3 from s to g arrives in 6 hops (shortest 4, tree 3): s a b a c d g
+
+If any packet was readdressed, `Readdressed packets` in the totals counts each once, whatever became
+of it. So that none can circle, a node doesn't readdress a packet to the same address twice, unless it
+has since heard that the recipient took that address anew.
+
 ## The rules that a node follows
 [src/node.stet](src/node.stet) joins them, and knows nothing of the simulator.
 - [tree](src/tree.stet): advertise to neighbors, and follow the shallowest one under the best root
@@ -66,6 +79,7 @@ ends like `is lost between a and b after 3 tries`. Nothing is resent from end to
 - [routing](src/routing.stet): accept a packet by its recipient's identity, and never by its address.
 - [contacts](src/contacts.stet): look addresses up along the tree, and repeat a notice of a move
   until it's confirmed.
+- [detours](src/detours.stet): readdress traffic that can go no farther, but never twice the same way.
 - [retries](src/retries.stet): hold a message, and repeat it until it's acknowledged or abandoned.
 - [receipts](src/receipts.stet): act on the first copy, and remember it until no other can come.
 
@@ -93,9 +107,16 @@ copy the same in every other way.
 - **Hops.** Each packet that a node sends or passes on goes to the neighbor whose advertised address
   is nearest the destination, and strictly nearer than its own. It drops a packet only if no
   neighbor is nearer than both itself and the limit that the packet carries.
-- **No circling.** Each hop lowers that limit, so stale adverts can't make a packet circle. Receiving
-  a packet leads to one more at most, and an answer is never answered. A lookup's count of hops
-  rises, and only a node that's just that far from the asker passes it on.
+- **Readdressing.** A node readdresses traffic that it receives if, and only if, it would otherwise
+  refuse or drop it and the conditions in NOTES.md hold. It uses the address that it holds for that
+  packet's own recipient, sends the packet on at once, bounces nothing and changes nothing about its
+  correspondents. The packet keeps its number and its sender, and any later bounce names the address
+  that it left with.
+- **No circling.** Each hop lowers a packet's limit, so stale adverts can't make it circle. Only
+  readdressing starts the limit afresh, and no node does that to one packet twice on the same news of
+  its recipient. So only a recipient that keeps moving can keep a packet going. Receiving a packet
+  leads to one more at most, and an answer is never answered. A lookup's count of hops rises, and
+  only a node that's just that far from the asker passes it on.
 - **Distance** is the number of tree links between two addresses, and is never taken between
   addresses from different roots.
 - **Adverts.** An advert has its sender's true position and each neighbor's own number, and no number
@@ -142,8 +163,10 @@ never out of date.
 - At every tick of a storm, the recorded moves are all the moves, a node that refuses a packet held
   its address, a packet that arrives took links that were there, and "shortest" is right for the
   tick on which it left. Each packet is counted once ([witness.tests](src/witness.tests)).
-- The command prints those moves, refusals and paths, their true totals, and each change to the links
-  ([main.tests](src/main.tests)).
+- Each recorded readdressing is by a node that the packet had reached, to the address that this node
+  last learned for its recipient (the same file).
+- The command prints those moves, readdressings, refusals and paths, their true totals, and each
+  change to the links ([main.tests](src/main.tests)).
 - Examples alone test the scenario reader, the report's other lines, and its counts of adverts,
   lookups, notices, acknowledgments, and discarded and abandoned messages.
 
