@@ -69,8 +69,8 @@ that recipient as a correspondent. [The examples](examples/readdressing) have li
       123  packet 3 from s to g arrives in 6 hops (shortest 4, tree 3): s a b a c d g
 
 If any packet was readdressed, `Readdressed packets` in the totals counts each once, whatever became
-of it. So that none can circle, a node doesn't readdress a packet to the same address twice, unless it
-has since heard that the recipient took that address anew.
+of it. So that none can circle forever, a node doesn't readdress a packet to the same address twice,
+unless it has since heard that the recipient took that address anew.
 
 ## The rules that a node follows
 [src/node.stet](src/node.stet) joins them, and knows nothing of the simulator.
@@ -114,9 +114,8 @@ copy the same in every other way.
   that it left with.
 - **No circling.** Each hop lowers a packet's limit, so stale adverts can't make it circle. Only
   readdressing starts the limit afresh, and no node does that to one packet twice on the same news of
-  its recipient. So only a recipient that keeps moving can keep a packet going. Receiving a packet
-  leads to one more at most, and an answer is never answered. A lookup's count of hops rises, and
-  only a node that's just that far from the asker passes it on.
+  its recipient. Receiving a packet leads to one more at most, and an answer is never answered. A
+  lookup's count of hops rises, and only a node that's just that far from the asker passes it on.
 - **Distance** is the number of tree links between two addresses, and is never taken between
   addresses from different roots.
 - **Adverts.** An advert has its sender's true position and each neighbor's own number, and no number
@@ -167,6 +166,8 @@ never out of date.
   last learned for its recipient (the same file).
 - The command prints those moves, readdressings, refusals and paths, their true totals, and each
   change to the links ([main.tests](src/main.tests)).
+- When a circle of old addresses is cut short, the sender gets its bounce and finds the recipient
+  again ([simulation.tests](src/simulation.tests), on examples).
 - Examples alone test the scenario reader, the report's other lines, and its counts of adverts,
   lookups, notices, acknowledgments, and discarded and abandoned messages.
 
