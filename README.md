@@ -97,36 +97,40 @@ The timers are fixed, so a healthy mesh can outgrow them:
 ## What's proved, and what's tested
 The proofs are about one node at a time, in every state and for every message. They cover calls that
 return, and don't rule out a panic. That the simulator passes each message on unchanged, to the
-right node, is only tested. On a link with retries, a hop means its first try. It's proved that a node
-routes the first copy of a packet as it would on any link, and only tested that it treats a first
-copy the same in every other way.
+right node, is only tested.
+
+On a link with retries, a hop means its first try. It's proved that a node that acts on a copy of a
+packet routes it as it would on any link. It's only tested that the node does act on the first copy,
+and treats it the same in every other way.
 
 **Proved**
 - **Delivery.** A node delivers a packet that it receives if, and only if, the packet names it as the
   recipient. It calls a packet stale only if it holds the address and isn't the recipient.
 - **Hops.** Each packet that a node sends or passes on goes to the neighbor whose advertised address
-  is nearest the destination, and strictly nearer than its own. It drops a packet only if no
-  neighbor is nearer than both itself and the limit that the packet carries.
+  is nearest the destination, and strictly nearer than its own. The packet carries that neighbor's
+  distance as its *limit*. A node drops a packet only if no neighbor is nearer than both the node
+  itself and that limit.
 - **Readdressing.** A node readdresses traffic that it receives if, and only if, it would otherwise
   refuse or drop it and the conditions in NOTES.md hold. It uses the address that it holds for that
-  packet's own recipient, sends the packet on at once, bounces nothing and changes nothing about its
-  correspondents. The packet keeps its number and its sender, and any later bounce names the address
-  that it left with.
+  packet's own recipient, which may be out of date. It sends the packet on at once, bounces nothing
+  and changes nothing about its correspondents. The packet keeps its number and its sender, and any
+  later bounce names the address that it left with.
 - **No circling.** Each hop lowers a packet's limit, so stale adverts can't make it circle. Only
   readdressing starts the limit afresh, and no node does that to one packet twice on the same news of
   its recipient. Receiving a packet leads to one more at most, and an answer is never answered. A
-  lookup's count of hops rises, and only a node that's just that far from the asker passes it on.
+  lookup counts its hops, and only a node that's just that far from the asker passes it on.
 - **Distance** is the number of tree links between two addresses, and is never taken between
   addresses from different roots.
-- **Adverts.** An advert has its sender's true position and each neighbor's own number, and no number
-  twice. A node advertises each move. It records a neighbor's address and offer just as they were
-  advertised, unless it still holds a later advert. Which parent it chooses is only tested.
+- **Adverts.** An advert gives its sender's true position, and offers each neighbor its own branch
+  number, and no number twice. A node advertises each move. It records a neighbor's address and offer
+  just as they were advertised, unless it still holds a later advert.
 - **Addresses.** After each tick, a node is a root or has its parent's advertised address plus the
   number that the parent offered. Two nodes that follow the same advert have different addresses.
-  Two that follow different adverts can share one for a while, since numbers are reused.
+  Two that follow different adverts can share one for a while, since numbers are reused. Which
+  parent a node chooses is only tested.
 - **Moves.** A node reports each of its moves once, with the true addresses. It then owes each
-  correspondent a notice, and no message but that correspondent's confirmation clears the debt,
-  which lapses if the correspondent is forgotten. A node that gets a correspondent's notice then
+  correspondent a notice, and no message clears that debt but the correspondent's confirmation. The
+  debt lapses if the correspondent is forgotten. A node that gets a correspondent's notice then
   holds that address, or one stamped no earlier. That notices, answers and bounces go out, with the
   right contents, is only tested.
 - **Correspondents.** Each packet that's queued, sent or accepted restarts the time for which the
@@ -135,19 +139,23 @@ copy the same in every other way.
 - **Late notices.** No message replaces a remembered correspondent's address with one that's stamped
   earlier, and each move is stamped later than the last, if the clock doesn't run backward. That the
   order holds across a restart is only tested.
-- **Queues.** A waiting packet is released only with the address that's held for its own recipient,
-  under the sender's root, and not while that's marked stale. Another node's bounce marks it.
-  Writing the address into the packet's header is only tested.
-- **Repeats.** A message that's offered for holding is held if, and only if, its link has retries.
-  When its wait ends, it's abandoned for one of the three reasons in NOTES.md, or else repeated,
-  unchanged and to the same neighbor, N times at most. An acknowledgment settles just the message
-  that it names, and none if that's from an earlier start. That a node offers each message with the
-  right advert's stamp, and that its repeats go out, oldest first, is only tested.
+- **Queues.** The packets that wait for a recipient are released only with the address that's held
+  for that recipient, and only if it's under the sender's root and isn't in doubt. Another node's
+  bounce puts the address that it names in doubt. Doubt is checked once for the whole queue, so if
+  the sender itself drops the first packet, it drops the rest too ([REVIEWS.md](REVIEWS.md)). It's
+  only tested that each packet does leave or is given up, and that its header gets that address.
+- **Repeats.** A node's table of held messages takes a message if, and only if, its link has retries.
+  When the wait ends, the message is abandoned for one of the three reasons in NOTES.md, or else
+  repeated, unchanged and to the same neighbor, N times at most. An acknowledgment settles just the
+  message that it names, and none from before a restart. It's only tested that the node gives that
+  table the right messages, advert stamps, link settings and acknowledgments, and that the repeats
+  go out, oldest first.
 - **Acting once.** After acting on a message, a node acts on no repeat of it for the span of time
   that the message gives, whatever else it receives or forgets. Copies that keep to the link's delay
   and jitter arrive in order, within that span. A restarted node acts on no repeat that names an
-  advert from before the restart, and acknowledges every other copy. A discarded copy has no effect
-  but its acknowledgment. That these add up to never acting twice, in a whole mesh, is only tested.
+  advert from before the restart. A node acknowledges each copy that it acts on or takes for a
+  duplicate, and a discarded copy has no other effect. That these add up to never acting twice, in a
+  whole mesh, is only tested.
 
 Of the simulator, just one thing is proved: the graph that it keeps for finding shortest paths is
 never out of date.
