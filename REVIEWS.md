@@ -62,3 +62,91 @@ code has none of them, but README.md should say that only tests rule them out.
 - `Node.receive_acknowledgment` ignores some acknowledgments.
 - `Node.set_link` ignores some links' settings, so nothing is held on them.
 - `Contact.release_packets` empties the queue without sending some of its packets.
+
+## 2027-01-08, at 125e9b0
+The code hasn't changed since the review above, so its bug is still open.
+
+**Tried,** through the built command:
+- 10,000 random scenarios with delays up to 60, traffic both ways, restarts and retries, but no jitter
+  or partial loss. A second simulator in Python gave the same moves, addresses learned, readdressings,
+  outcomes, and counts of messages, repeats, acknowledgments, discards and abandonments. It was
+  written after reading the code, so it would catch a slip but shares the design, and both bugs below.
+- 7,000 meshes in which up to 40 would-be roots crash or are cut off, to see how long settling takes.
+  All stopped moving. The slowest led to the last case of bug 2.
+- 20 million ticks, 500,000 packets at once, 100,000 nodes in pairs, 300 fully linked nodes, and 144
+  nodes that all talk to each other. None took over 13 s, and the long run stayed within 42 MB.
+- Control characters, misplaced `at` lines, closed input and output, and a report piped back in as a
+  scenario. Each is refused with the right exit code. A packet's 600-tick wait ends on the right tick.
+
+### Bug 1: an old packet cancels a bounce, and the sender goes back to the dead address
+
+    link r s
+    link r p
+    link p g
+    link s k
+    link k g delay 30
+    at 100 send s g
+    at 183 send g s
+    at 200 link r g
+    at 208 send s g
+    at 215 send s g every 1 until 218
+    end 300
+
+At tick 204 g moves from r.2.2 to r.3. Packet 3 is dropped at 210, and its bounce reaches s at 212.
+At 214 packet 2 reaches s over the slow link. It left g at 183, before the move.
+
+**Right answer:** packets 4 to 7 wait, and arrive once s has found g. NOTES.md says, "A refused or
+unroutable packet bounces, and its sender looks the recipient up before the next one." Without the
+line `at 183 send g s` that's what happens, and all four arrive at tick 228.
+
+**What it did:** s makes no lookup, and all four end with `is dropped by p: no neighbor is nearer
+r.2.2`. The totals say `dropped with no route: 5`, where 1 is right. With 190 in place of 183, the
+four are already waiting for a lookup's answer, and are released to the dead address at 221. A late
+message ended the doubt on an address that its owner had left in 161 of the 10,000 scenarios.
+
+### Bug 2: a node takes its own child as its parent
+
+    link a b
+    link b c
+    at 54 crash b
+    at 54 start b
+    end 54
+
+**Right answer:** b stays its own root until it hears a. NOTES.md says that a node "skips a neighbor
+that could be its own descendant", and README.md that it follows one "that's sure not to be a
+descendant".
+
+**What it did:** it prints `54  b moves from b to a.1.2.1`, and a table in which b and c are each
+other's parent. In a longer run, that circle breaks a tick later.
+
+    b     a.1.2.1  c               1               0
+    c     a.1.2    b               1               0
+
+It also happens with no restart:
+
+    at 200 link a b
+    at 200 link b x
+    link x y delay 30
+    at 215 cut b x
+    end 400
+
+At tick 254 x becomes a root, with only its child y for a neighbor, and should stay one. But at 262
+`x moves from x to b.2.1.1`, below y, and at 292 y moves below that.
+
+This can go on for thousands of ticks. In place of a and b, link a line of 40 nodes at tick 200, named
+in order toward x. Give `x y` a delay of 60, cut x from the line at 250, and end at 6000. Then x and y,
+alone on a link that loses nothing, change address 1,680 times, the last at tick 4943, and the totals
+count them all. With the cut at 400 they move once each, as they should.
+
+### For the owner to decide
+1. **Should retries help so little on a poor link?** README.md says that adverts aren't repeated, but
+   not what that costs. I ran the 150-node grid of test/large.sh with `retries 15` and 10,000 packets.
+   It delivers 99% at 10% loss, 84% at 20%, and 33% at 30%. In that last run only 84 packets are lost
+   on links, and 6,577 are dropped with no route as the tree keeps renumbering. Of those, 2,708 had
+   their recipient's true address.
+2. **Should a root look again when it gains a neighbor?** With `link a b`, `cut a b`, `send a b`,
+   `at 461 link a b` and `end 700`, the packet is given up at 600, though b has been a's child since
+   472. The last lookup was at 460, as NOTES.md has it, so the last 140 ticks of the wait go unused.
+3. **In what order should repeated packets leave?** With `at 20 send a b every 5 until 30` above
+   `at 20 send a c every 10 until 30`, the packet for c is numbered first at tick 30. NOTES.md's "in
+   the order of their lines, with repeated packets last" can be read as promising b's first.
