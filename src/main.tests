@@ -6,8 +6,7 @@ import ./witness { watch }
 
 const village: [u8] = embed "../examples/village.mesh"
 const village_report: [u8] = embed "../examples/village.out"
-const retry_examples = embed "../examples/retries/"
-const readdressing_examples = embed "../examples/readdressing/"
+const examples = embed "../examples/"
 
 fn with_tool(scene: fn()) {
   scenarios.run(main, autostart: false, () => {
@@ -17,6 +16,11 @@ fn with_tool(scene: fn()) {
 }
 
 fn expected_report() -> Str { village_report.utf8() else panic("the report is UTF-8") }
+
+fn example(file: Str) -> Text {
+  (_, bytes) = examples.first_where(((name, _)) => name == file) else panic("it's there")
+  bytes.utf8() else panic("the examples are UTF-8")
+}
 
 test "the village's whole report" with scenarios {
   with_tool(() => {
@@ -223,11 +227,6 @@ test "a link's line shows its retries, if it has any" with scenarios {
   })
 }
 
-fn retry_example(file: Str) -> Text {
-  (_, bytes) = retry_examples.first_where(((name, _)) => name == file) else panic("it's there")
-  bytes.utf8() else panic("the examples are UTF-8")
-}
-
 test "the whole report of each example with retries" with scenarios {
   name = each(
     "overtaken",
@@ -238,8 +237,8 @@ test "the whole report of each example with retries" with scenarios {
     "delay_changes",
   )
   with_tool(() => {
-    expect run_command("", input: retry_example("{name}.mesh"))
-      == CommandResult { stdout: retry_example("{name}.out") }
+    expect run_command("", input: example("retries/{name}.mesh"))
+      == CommandResult { stdout: example("retries/{name}.out") }
   })
 }
 
@@ -321,12 +320,6 @@ test "the largest delay, jitter and retries don't overflow" with scenarios {
   })
 }
 
-fn readdressing_example(file: Str) -> Text {
-  (_, bytes) =
-    readdressing_examples.first_where(((name, _)) => name == file) else panic("it's there")
-  bytes.utf8() else panic("the examples are UTF-8")
-}
-
 test "the whole report of each example of readdressing" with scenarios {
   name = each(
     "dead_end",
@@ -338,14 +331,14 @@ test "the whole report of each example of readdressing" with scenarios {
     "in_doubt",
   )
   with_tool(() => {
-    expect run_command("", input: readdressing_example("{name}.mesh"))
-      == CommandResult { stdout: readdressing_example("{name}.out") }
+    expect run_command("", input: example("readdressing/{name}.mesh"))
+      == CommandResult { stdout: example("readdressing/{name}.out") }
   })
 }
 
 test "a summary counts a packet that's readdressed to a new root" with scenarios {
   with_tool(() => {
-    expect run_command("-s", input: readdressing_example("new_root.mesh"))
-      == CommandResult { stdout: readdressing_example("new_root.summary") }
+    expect run_command("-s", input: example("readdressing/new_root.mesh"))
+      == CommandResult { stdout: example("readdressing/new_root.summary") }
   })
 }
