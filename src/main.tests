@@ -342,3 +342,18 @@ test "a summary counts a packet that's readdressed to a new root" with scenarios
       == CommandResult { stdout: example("readdressing/new_root.summary") }
   })
 }
+
+test "two nodes that are cut off on a slow link settle at once" with scenarios {
+  with_tool(() => {
+    expect run_command("-s", input: example("descendants/slow_child.mesh"))
+      == CommandResult { stdout: example("descendants/slow_child.summary") }
+  })
+}
+
+test "the whole report of each example of an orphan that hears its descendant" with scenarios {
+  name = each("grandchild", "restart")
+  with_tool(() => {
+    expect run_command("", input: example("descendants/{name}.mesh"))
+      == CommandResult { stdout: example("descendants/{name}.out") }
+  })
+}
