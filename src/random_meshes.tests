@@ -87,6 +87,11 @@ test "the same holds with retries" (seed: u64) {
   expect_recovery(make_storm(seed, has_retries: true))
 }
 
+test "the same holds after a storm with slow links" (seed: u64) {
+  set_time_limit(120s)
+  expect_recovery(make_storm(seed, has_slow_links: true))
+}
+
 test "a storm in which n4 restarts, and its answer to n5's late lookup is lost" {
   expect_recovery(make_storm(1845956345338013610))
 }

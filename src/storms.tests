@@ -94,7 +94,7 @@ fn draw_retries(edit rng: random.Rng, has_retries: Bool) -> Int {
   if not has_retries { 0 } else if rng.chance(0.5) { rng.below(3) } else { rng.below(16) }
 }
 
-pub fn make_storm(seed: u64, has_retries: Bool = false) -> Storm {
+pub fn make_storm(seed: u64, has_retries: Bool = false, has_slow_links: Bool = false) -> Storm {
   var rng = random.new(seed)
   size = rng.between(2, 12)
   has_crashes = rng.chance(0.6)
@@ -119,7 +119,8 @@ pub fn make_storm(seed: u64, has_retries: Bool = false) -> Storm {
         loss = if rng.chance(0.3) { rng.between(1, 100) } else { 0 }
         jitter = if rng.chance(0.2) { rng.below(50) } else { 0 }
         retries = draw_retries(edit rng, has_retries)
-        storm.set_link(now, a, b, Link { delay: rng.between(1, 3), jitter, loss, retries })
+        delay = rng.between(1, if has_slow_links and rng.chance(0.4) { 40 } else { 3 })
+        storm.set_link(now, a, b, Link { delay, jitter, loss, retries })
       } else if choice <= 2 and is_linked {
         storm.set_link(now, a, b, none)
       } else if (choice == 3 and has_crashes) or not storm.model.is_up[a] {

@@ -48,6 +48,14 @@ pub type Tree {
   should_review: Bool = false,
 }
   claim @should_review or is_placed(@id, @position, @neighbors)
+  claim @should_review or not follows_child(self)
+
+  // Below a parent, a node's rank under its root is its present place. No rank is lost or worsens.
+  claim if @position.parent is not none {
+    @position.address.root < @id and @ranks.get(@position.address.root) == rank_of(@position)
+  }
+
+  claim every method { keeps_ranks(old self, self) }
 
   // No two neighbors hold the same branch number.
   claim every a, first in @neighbors {
@@ -60,9 +68,36 @@ pub spec fn is_placed(id: NodeId, position: Position, neighbors: Map<NodeId, Nei
     none => position.address.root == id and position.address.path.is_empty()
     some(parent_id) => neighbors.get(parent_id) is some(parent)
       and parent.offer is some(branch)
+      and position.beat == parent.position.beat
       and position.address.root == parent.position.address.root
       and position.address.path == parent.position.address.path + [branch]
   }
+}
+
+// The latest advert from a node's parent names that node as its own parent.
+spec fn follows_child(tree: Tree) -> Bool {
+  tree.position.parent is some(id)
+    and tree.neighbors.get(id) is some(parent)
+    and parent.position.parent == tree.id
+}
+
+spec fn rank_of(position: Position) -> Rank {
+  Rank { beat: position.beat, depth: position.address.depth() }
+}
+
+spec fn is_worse(rank: Rank, other: Rank) -> Bool {
+  rank.beat < other.beat or (rank.beat == other.beat and rank.depth > other.depth)
+}
+
+// `later` is the same node with no restart between, and is no worse off under any root that it could
+// follow.
+spec fn keeps_ranks(earlier: Tree, later: Tree) -> Bool {
+  later.id == earlier.id
+    and every root: NodeId {
+      if root < earlier.id and earlier.ranks.get(root) is some(held) {
+        later.ranks.get(root) is some(rank) and not is_worse(rank, held)
+      }
+    }
 }
 
 // An advert gives its sender's position, and the number of each of its neighbors and nobody else.
@@ -184,7 +219,7 @@ fn Tree.best_parent(self) -> NodeId? {
 
 // Forgets silent neighbors and chooses a parent. Returns an advert, if it's time to send one.
 pub fn Tree.tick(edit self, now: Tick) -> Advert? {
-  claim is_placed(@id, @position, @neighbors)
+  claim is_placed(@id, @position, @neighbors) and not follows_child(self)
 
   // Neighbors are told the true position and their own numbers, on every move and when it's due.
   claim if result is some(advert) {
@@ -230,8 +265,8 @@ pub fn Tree.tick(edit self, now: Tick) -> Advert? {
   @should_review = false
   if not is_due and position == @position { return none }
 
+  record_rank(edit @ranks, position)
   @position = position
-  @record_rank()
   @advert_due = now + advert_period
   branches = Map.of_pairs(@neighbors.map((id, neighbor) => (id, neighbor.branch)))
   Advert { stamp: now, position: @position, branches }
@@ -249,10 +284,10 @@ fn Tree.position_below(self, id: NodeId) -> Position {
 
 // Only the ranks for this root and for better ones, which were lost, have to be kept. So they grow
 // with the number of roots that have failed, and not with the network.
-fn Tree.record_rank(edit self) {
-  root = @position.address.root
-  @ranks.retain((other, _) => other < root)
-  @ranks[root] = Rank { beat: @position.beat, depth: @position.address.depth() }
+fn record_rank(edit ranks: Map<NodeId, Rank>, position: Position) {
+  root = position.address.root
+  ranks.retain((other, _) => other < root)
+  ranks[root] = Rank { beat: position.beat, depth: position.address.depth() }
 }
 
 // The claims on `hear` and `tick`, joined across a link. Two nodes that follow the same advert are
@@ -270,4 +305,28 @@ spec fn follows(tree: Tree, parent: NodeId, advert: Advert) -> Bool {
   has_heard(tree, parent, advert)
     and tree.position.parent == parent
     and is_placed(tree.id, tree.position, tree.neighbors)
+}
+
+// So what each call keeps is kept for as long as the node runs.
+pub proof fn ranks_last(first: Tree, second: Tree, third: Tree) {
+  require keeps_ranks(first, second), keeps_ranks(second, third)
+  claim keeps_ranks(first, third)
+}
+
+// Joins the claims along any number of links, at any delay. Each of `nodes` is a node as it stood
+// when it advertised, and follows the advert before its own. None is the first one at a later time.
+pub proof fn no_node_descends_from_itself(nodes: [Tree], adverts: [Advert]) {
+  require nodes.size > 0, adverts.size == nodes.size
+  require every at in 0..nodes.size { describes(adverts[at], nodes[at]) }
+  require every at in 1..nodes.size { follows(nodes[at], nodes[at - 1].id, adverts[at - 1]) }
+  require is_placed(nodes[0].id, nodes[0].position, nodes[0].neighbors)
+
+  spec last = nodes.size - 1
+  spec top = nodes[0].position
+  spec bottom = nodes[last].position
+  claim bottom.address.root == top.address.root and bottom.beat == top.beat
+  claim bottom.address.depth() == top.address.depth() + last
+  claim last == 0 or not keeps_ranks(nodes[0], nodes[last])
+
+  if last > 0 { no_node_descends_from_itself(nodes[..last], adverts[..last]) }
 }
