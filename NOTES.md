@@ -28,6 +28,8 @@
 11. Once messages stop, nodes forget everything that they kept for retries.
 12. A packet is only readdressed to an address that the node holds for that packet's own recipient.
 13. Readdressing changes neither the report nor the speed of a scenario in which nothing is readdressed.
+14. No node takes an address that descends from one that it has held since it started, through however
+    many nodes and however late. Nor does it follow a neighbor whose latest advert names it as parent.
 
 ## Other rules
 - A sender first learns an address by a lookup that spreads along the tree.
@@ -43,6 +45,8 @@
   neighbor's number to the next newcomer.
 - A node changes parent for a better root or a shallower parent, and not for an equal one. It skips
   a neighbor that could be its own descendant, so an orphan may be a root for a while.
+- An address descends from the ones that it was built on, advert by advert. So a node may move below
+  another that has inherited its old address.
 - Every node starts as its own root, and the moves that form the first tree count as address changes.
   Starting again after a crash doesn't count as one.
 - A hop has to be nearer than this node, and nearer than the last hop believed this node to be. Ties

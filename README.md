@@ -3,8 +3,8 @@
 Simulates a mesh whose nodes take their addresses from a spanning tree. A node's address is its
 parent's with a branch number appended, so `mill.2.3` is two links below the root `mill`, and any
 two addresses reveal a distance. Packets go to the neighbor nearest the destination, by a side link
-if that's nearer. A node keeps an entry for each neighbor and each recent correspondent, and no
-routes.
+if that's nearer. A node keeps an entry for each neighbor, each recent correspondent and each root
+that it has been under since it started, and no routes.
 
 From links, traffic and faults, the command reports address changes, stale deliveries refused, and
 path lengths against the shortest possible.
@@ -86,6 +86,9 @@ unless it has since heard that the recipient took that address anew.
 Nodes are trusted not to lie, and each one's clock must not run backward over a restart.
 [NOTES.md](NOTES.md) has the timers and the other choices.
 
+A restarted node never follows a neighbor whose latest advert names it as parent. But it may briefly
+follow a deeper descendant from before its crash.
+
 The timers are fixed, so a healthy mesh can outgrow them:
 - A packet waits 600 ticks for an address. If a lookup and its answer take longer, as on a path of
   301 links, a lone packet is always given up.
@@ -126,8 +129,10 @@ and treats it the same in every other way.
   just as they were advertised, unless it still holds a later advert.
 - **Addresses.** After each tick, a node is a root or has its parent's advertised address plus the
   number that the parent offered. Two nodes that follow the same advert have different addresses.
-  Two that follow different adverts can share one for a while, since numbers are reused. Which
-  parent a node chooses is only tested.
+  Two that follow different adverts can share one for a while, since numbers are reused.
+- **Descendants.** After each tick, a node's address doesn't descend from one that it has held since
+  it started, through any number of nodes and at any delay, and its parent's latest advert doesn't
+  name it as parent. That it follows the best of the other neighbors, or any, is only tested.
 - **Moves.** A node reports each of its moves once, with the true addresses. It then owes each
   correspondent a notice, and no message clears that debt but the correspondent's confirmation. The
   debt lapses if the correspondent is forgotten. A node that gets a correspondent's notice then
@@ -163,6 +168,8 @@ never out of date.
 **Only tested,** on examples, on large meshes, and on random storms of faults against a plain model:
 - Once faults stop, each connected part settles on one tree, correspondents learn the new addresses,
   and every connected pair can exchange packets ([random_meshes.tests](src/random_meshes.tests)).
+- In a whole mesh with slow links and restarts, no node follows its descendant, and a cluster that's
+  cut off soon settles ([descent.tests](src/descent.tests)).
 - Once traffic stops, nodes forget their correspondents and all that they kept for retries, even if
   they keep moving (the same file).
 - In a storm with retries, no message is acted on twice, each is repeated and let go when it should

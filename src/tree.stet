@@ -42,6 +42,8 @@ pub type Tree {
   pub readonly id: NodeId,
   pub readonly position: Position,
   pub readonly neighbors: Map<NodeId, Neighbor> = Map(),
+  // No root's rank can be dropped, since a descendant's advert under that root may come at any
+  // time.
   ranks: Map<NodeId, Rank> = Map(),
   advert_due: Tick = 0,
   // The neighbors have changed since the parent was chosen.
@@ -89,15 +91,14 @@ spec fn is_worse(rank: Rank, other: Rank) -> Bool {
   rank.beat < other.beat or (rank.beat == other.beat and rank.depth > other.depth)
 }
 
-// `later` is the same node with no restart between, and is no worse off under any root that it could
-// follow.
+// `later` is the same node with no restart between, and is no worse off under any root that it
+// could follow.
 spec fn keeps_ranks(earlier: Tree, later: Tree) -> Bool {
-  later.id == earlier.id
-    and every root: NodeId {
-      if root < earlier.id and earlier.ranks.get(root) is some(held) {
-        later.ranks.get(root) is some(rank) and not is_worse(rank, held)
-      }
+  later.id == earlier.id and every root: NodeId {
+    if root < earlier.id and earlier.ranks.get(root) is some(held) {
+      later.ranks.get(root) is some(rank) and not is_worse(rank, held)
     }
+  }
 }
 
 // An advert gives its sender's position, and the number of each of its neighbors and nobody else.
@@ -202,13 +203,21 @@ fn Tree.is_feasible(self, position: Position) -> Bool {
 
 // Prefers the lowest root, then the shallowest parent, and then not to move.
 fn Tree.best_parent(self) -> NodeId? {
-  claim if result is some(id) { @neighbors.has(id) and @neighbors[id].offer is not none }
+  claim if result is some(id) {
+    @neighbors.get(id) is some(parent)
+      and parent.offer is not none
+      and parent.position.address.root < @id
+      and parent.position.parent != @id
+      and @is_feasible(parent.position)
+  }
 
   var best: (NodeId, Size, Bool, NodeId)? = none
   for id, neighbor in @neighbors {
     address = neighbor.position.address
     if neighbor.offer is none or address.root >= @id { continue }
-    if not @is_feasible(neighbor.position) { continue }
+
+    // A restart loses the ranks, but a child from before it still names us as its parent.
+    if neighbor.position.parent == @id or not @is_feasible(neighbor.position) { continue }
 
     preference = (address.root, address.depth(), @position.parent != id, id)
     if best is not some(so_far) or preference < so_far { best = preference }
@@ -265,7 +274,7 @@ pub fn Tree.tick(edit self, now: Tick) -> Advert? {
   @should_review = false
   if not is_due and position == @position { return none }
 
-  record_rank(edit @ranks, position)
+  @ranks[position.address.root] = Rank { beat: position.beat, depth: position.address.depth() }
   @position = position
   @advert_due = now + advert_period
   branches = Map.of_pairs(@neighbors.map((id, neighbor) => (id, neighbor.branch)))
@@ -280,14 +289,6 @@ fn Tree.position_below(self, id: NodeId) -> Position {
     parent: id,
     beat: parent.position.beat,
   }
-}
-
-// Only the ranks for this root and for better ones, which were lost, have to be kept. So they grow
-// with the number of roots that have failed, and not with the network.
-fn record_rank(edit ranks: Map<NodeId, Rank>, position: Position) {
-  root = position.address.root
-  ranks.retain((other, _) => other < root)
-  ranks[root] = Rank { beat: position.beat, depth: position.address.depth() }
 }
 
 // The claims on `hear` and `tick`, joined across a link. Two nodes that follow the same advert are

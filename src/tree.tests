@@ -68,6 +68,24 @@ test "an orphan doesn't follow its own child, until the child has a newer beat" 
   expect tree.is_at(0, [3, 3, 7])
 }
 
+test "a node follows the heir to its own old address" {
+  var tree = joined()
+  _ = tree.tick(41)
+  tree.hear(NodeId(9), advert(0, [1, 7], beat: 40, stamp: 43), 43)
+  _ = tree.tick(43)
+  expect tree.is_at(0, [1, 7, 7])
+}
+
+// This is the limit that README.md gives.
+test "a restarted node can tell its old child, but not a deeper descendant" {
+  var tree = Tree.new(me)
+  parent = each(me, NodeId(8))
+  position = Position { address: Address { root: NodeId(0), path: [1, 2, 2] }, parent, beat: 50 }
+  tree.hear(NodeId(9), Advert { ..advert(0, []), position }, 60)
+  _ = tree.tick(60)
+  expect tree.is_at(5, []) == (parent == me)
+}
+
 test "an advert that was overtaken is ignored" {
   var tree = joined()
   tree.hear(NodeId(1), advert(0, [3], beat: 2, stamp: 2), 3)
