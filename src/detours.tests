@@ -13,7 +13,7 @@ fn card(address: Address, since: Tick = 0) -> Card { Card { id: friend, address,
 fn sample_tree() -> Tree {
   var tree = Tree.new(me)
   for root in [0, 3] {
-    position = Position { address: at([], root), parent: none, beat: 0 }
+    position = Frozen.of(Position { address: at([], root), parent: none, beat: 0 })
     tree.hear(NodeId(root), Advert { stamp: 0, position, branches: Map.of_pairs([(me, 1)]) }, 0)
   }
 

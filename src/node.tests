@@ -12,7 +12,7 @@ fn at(path: [Branch]) -> Address { Address { root: parent, path: copy path } }
 fn friend_card() -> Card { Card { id: friend, address: at([3]), since: 0 } }
 
 fn advert(path: [Branch], above: NodeId?, offer: Branch, now: Tick) -> Message {
-  position = Position { address: at(path), parent: above, beat: now }
+  position = Frozen.of(Position { address: at(path), parent: above, beat: now })
   :advert(Frozen.of(Advert { stamp: now, position, branches: Map.of_pairs([(me, offer)]) }))
 }
 

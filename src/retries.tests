@@ -27,7 +27,7 @@ fn run(
   until: Tick,
   known: [NodeId] = [near, far],
 ) -> List<Text> {
-  position = Position { address: Address { root: me }, parent: none, beat: 0 }
+  position = Frozen.of(Position { address: Address { root: me }, parent: none, beat: 0 })
   neighbor = Neighbor { position, stamp: 0, heard_at: 0, branch: 1, offer: none }
   var log = List<Text>()
   for now in from..=until {

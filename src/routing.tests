@@ -12,7 +12,7 @@ fn sample_tree() -> Tree {
   var tree = Tree.new(me)
   neighbors = [(1, at([1])), (6, at([1, 1, 2])), (7, at([2, 3])), (8, at([2, 3, 4], root: 3))]
   for (id, address) in neighbors {
-    position = Position { address, parent: none, beat: 0 }
+    position = Frozen.of(Position { address, parent: none, beat: 0 })
     tree.hear(NodeId(id), Advert { stamp: 0, position, branches: Map.of_pairs([(me, 1)]) }, 0)
   }
 

@@ -1,5 +1,6 @@
 // How one node finds its place in the spanning tree, from nothing but its neighbors' adverts.
 import ./address { Address, Branch, NodeId }
+import ./ranks { Rank, Ranks }
 import ./ticks { Tick }
 
 // A node advertises whenever it has news, and at least this often.
@@ -18,13 +19,13 @@ pub data Position {
 // What a node broadcasts on all of its links.
 pub data Advert {
   stamp: Tick,
-  position: Position,
+  position: Frozen<Position>,
   // The number that each neighbor appends, should it take the sender as its parent.
   branches: Map<NodeId, Branch>,
 }
 
 pub data Neighbor {
-  position: Position,
+  position: Frozen<Position>,
   stamp: Tick,
   heard_at: Tick,
   // The number that we gave it.
@@ -35,16 +36,13 @@ pub data Neighbor {
 
 fn Neighbor.is_silent(self, now: Tick) -> Bool { now - @heard_at > max_silence }
 
-// The best place that a node has held under some root.
-data Rank { beat: Tick, depth: Size }
-
 pub type Tree {
   pub readonly id: NodeId,
   pub readonly position: Position,
   pub readonly neighbors: Map<NodeId, Neighbor> = Map(),
   // No root's rank can be dropped, since a descendant's advert under that root may come at any
   // time.
-  ranks: Map<NodeId, Rank> = Map(),
+  pub readonly ranks: Ranks = Ranks.new(),
   advert_due: Tick = 0,
   // The neighbors have changed since the parent was chosen.
   should_review: Bool = false,
@@ -186,7 +184,7 @@ pub fn Tree.hear(edit self, sender: NodeId, advert: Advert, now: Tick) {
 fn free_branch(neighbors: Map<NodeId, Neighbor>) -> Branch {
   claim every _, neighbor in neighbors { neighbor.branch != result }
 
-  taken = Set.of(neighbors.values().map(neighbor => neighbor.branch))
+  taken = Set.of(neighbors.map((_, neighbor) => neighbor.branch))
   var branch: Branch = 1
   while taken.has(branch) { branch += 1 }
   branch
@@ -274,11 +272,11 @@ pub fn Tree.tick(edit self, now: Tick) -> Advert? {
   @should_review = false
   if not is_due and position == @position { return none }
 
-  @ranks[position.address.root] = Rank { beat: position.beat, depth: position.address.depth() }
+  @ranks.put(position.address.root, Rank { beat: position.beat, depth: position.address.depth() })
   @position = position
   @advert_due = now + advert_period
   branches = Map.of_pairs(@neighbors.map((id, neighbor) => (id, neighbor.branch)))
-  Advert { stamp: now, position: @position, branches }
+  Advert { stamp: now, position: Frozen.of(@position), branches }
 }
 
 fn Tree.position_below(self, id: NodeId) -> Position {

@@ -5,7 +5,7 @@ fn advert(root: Size, path: [Branch], beat: Tick = 0, stamp: Tick = 0) -> Advert
   address = Address { root: NodeId(root), path: copy path }
   Advert {
     stamp,
-    position: Position { address, parent: none, beat },
+    position: Frozen.of(Position { address, parent: none, beat }),
     branches: Map.of_pairs([(me, 7)]),
   }
 }
@@ -81,7 +81,7 @@ test "a restarted node can tell its old child, but not a deeper descendant" {
   var tree = Tree.new(me)
   parent = each(me, NodeId(8))
   position = Position { address: Address { root: NodeId(0), path: [1, 2, 2] }, parent, beat: 50 }
-  tree.hear(NodeId(9), Advert { ..advert(0, []), position }, 60)
+  tree.hear(NodeId(9), Advert { ..advert(0, []), position: Frozen.of(position) }, 60)
   _ = tree.tick(60)
   expect tree.is_at(5, []) == (parent == me)
 }
