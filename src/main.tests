@@ -357,3 +357,11 @@ test "the whole report of each example of an orphan that hears its descendant" w
       == CommandResult { stdout: example("descendants/{name}.out") }
   })
 }
+
+test "the whole report of each example of an address in doubt" with scenarios {
+  name = each("sender_drops", "sender_refuses")
+  with_tool(() => {
+    expect run_command("", input: example("doubt/{name}.mesh"))
+      == CommandResult { stdout: example("doubt/{name}.out") }
+  })
+}
