@@ -128,6 +128,10 @@ pub fn Contacts.doubt(edit self, id: NodeId, address: Address) {
   if contact.card?.address == address { contact.is_stale = true }
 }
 
+pub fn Contacts.is_in_doubt(self, id: NodeId) -> Bool {
+  @by_id.get(id) is some(contact) and contact.is_stale
+}
+
 pub fn Contacts.owe_notices(edit self) {
   claim every id, _ in old @by_id { @by_id.get(id) is some(contact) and contact.is_owed_notice }
 

@@ -566,6 +566,7 @@ fn Node.lookup_for(self, wanted: NodeId) -> Lookup {
 fn Node.depart(edit self, packet: PacketId, card: Card, now: Tick) {
   proved require card.address.root == @tree.position.address.root
   proved require card.id == @tree.id or @contacts.by_id.get(card.id)?.card == card
+  proved require not @contacts.is_in_doubt(card.id)
   claim learns_only(@tree.id, old self, self)
   claim still_owes(old self, self, none)
 

@@ -51,6 +51,7 @@ pub fn watch(storm: Storm) -> Witness {
 
   expect witness.run.is_over()
   witness.expect_each_packet_once()
+  witness.expect_orderly_queues()
   witness
 }
 
@@ -123,6 +124,7 @@ fn Witness.note_queues(edit self, now: Int) {
     @views[now] = @run.nodes.map(slot => addresses_known_to(slot))
   }
 
+  expect still_queued.all(id => now < @sent_at[id] + patience)
   @queued = still_queued
 }
 
@@ -278,6 +280,24 @@ fn Witness.expect_each_packet_once(self) {
   }
 
   expect seen.sorted() == @storm.sendings.map(sent => (sent.at, sent.from, sent.to)).sorted()
+}
+
+// Packets for one recipient leave in order. Once their sender has itself dropped one, it knows that
+// the address is dead, so no other leaves on that tick.
+fn Witness.expect_orderly_queues(self) {
+  var departed = List<(Journey, Outcome)>()
+  for sighting in @log {
+    :finished(journey, outcome) = sighting.entry else continue
+    if journey.departure is not none { departed.push((journey, outcome)) }
+  }
+
+  var free_from = Map<(NodeId, NodeId), Int>()
+  for (journey, outcome) in departed.sorted_by(pair => pair.0.id) {
+    ends = (journey.from, journey.to)
+    left_at = @left_at[journey.id]
+    expect left_at >= (free_from.get(ends) else 0)
+    free_from[ends] = left_at + Int(outcome is :dropped(_, _) and journey.hops() == 0)
+  }
 }
 
 test "all that's recorded during a storm is true, and no move is left out" (seed: u64) {
