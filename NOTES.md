@@ -30,6 +30,8 @@
 13. Readdressing changes neither the report nor the speed of a scenario in which nothing is readdressed.
 14. No node takes an address that descends from one that it has held since it started, through however
     many nodes and however late. Nor does it follow a neighbor whose latest advert names it as parent.
+15. No traffic leaves its sender for an address that's in doubt, and each waiting packet leaves or is
+    given up in time, unless its sender crashes.
 
 ## Other rules
 - A sender first learns an address by a lookup that spreads along the tree.
@@ -56,6 +58,8 @@
   A bounce isn't repeated, and can't come back from a node under another root.
   A restarted node has forgotten its correspondents, so a packet to it may be lost before that.
   It tells each new correspondent its address until that's confirmed, even one that it only answered.
+- A sender that itself refuses or drops a packet loses just that one. Those behind it go on waiting,
+  in order, as if sent on the next tick, but keep their deadlines, even one that falls on this tick.
 - A correspondent is forgotten 600 ticks after a packet was last queued for it, sent to it or
   accepted from it. A stranger's lookup or notice is always answered. It makes the stranger a
   correspondent for 600 ticks only if the stranger has had such a packet for or from this node.

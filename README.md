@@ -146,9 +146,9 @@ and treats it the same in every other way.
   order holds across a restart is only tested.
 - **Queues.** The packets that wait for a recipient are released only with the address that's held
   for that recipient, and only if it's under the sender's root and isn't in doubt. Another node's
-  bounce puts the address that it names in doubt. Doubt is checked once for the whole queue, so if
-  the sender itself drops the first packet, it drops the rest too ([REVIEWS.md](REVIEWS.md)). It's
-  only tested that each packet does leave or is given up, and that its header gets that address.
+  bounce puts the address that it names in doubt. Doubt is checked again as each packet departs.
+  It's only tested that a sender's own drop puts the address in doubt, that each packet leaves in
+  order or is given up in time, and that its header gets that address.
 - **Repeats.** A node's table of held messages takes a message if, and only if, its link has retries.
   When the wait ends, the message is abandoned for one of the three reasons in NOTES.md, or else
   repeated, unchanged and to the same neighbor, N times at most. An acknowledgment settles just the

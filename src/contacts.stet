@@ -22,6 +22,9 @@ pub spec fn is_older(card: Card, other: Card) -> Bool {
 }
 
 pub data Waiting { packet: PacketId, since: Tick }
+
+fn Waiting.is_overdue(self, now: Tick) -> Bool { now - @since >= patience }
+
 pub data Retry { at: Tick, wait: Size }
 
 pub data Contact {
@@ -39,7 +42,7 @@ pub data Contact {
 }
 
 // What the node has to do for a correspondent.
-pub type Task = send(PacketId, Card) | give_up(PacketId) | notify(Card) | look_up(NodeId)
+pub type Task = send(Waiting, Card) | give_up(PacketId) | notify(Card) | look_up(NodeId)
 
 pub type Contacts {
   pub readonly by_id: Map<NodeId, Contact> = Map(),
@@ -102,6 +105,16 @@ pub fn Contacts.queue(edit self, recipient: NodeId, packet: PacketId, now: Tick)
   @by_id[recipient].waiting.push_back(Waiting { packet, since: now })
 }
 
+// Takes back a packet that `tick` has just released, unless its time is up.
+pub fn Contacts.put_back(edit self, recipient: NodeId, waiting: Waiting, now: Tick) -> Bool {
+  proved require @by_id.has(recipient)
+  claim result == (now - waiting.since < patience)
+
+  if waiting.is_overdue(now) { return false }
+  @by_id[recipient].waiting.push_back(waiting)
+  true
+}
+
 // Records where a correspondent is, and returns whether that's news.
 pub fn Contacts.learn(edit self, card: Card) -> Bool {
   // A late card never replaces a newer one, and any other is believed.
@@ -152,12 +165,12 @@ pub fn Contacts.tick(edit self, root: NodeId, now: Tick) -> List<Task> {
   // A packet is only addressed to the node that it was queued for, and under this node's root.
   // It's never sent to an address that has bounced.
   claim every task in result {
-    if task is :send(packet, card) {
+    if task is :send(sent, card) {
       card.address.root == root
         and (old @by_id).get(card.id) is some(contact)
         and contact.card == card
         and not contact.is_stale
-        and any waiting in contact.waiting { waiting.packet == packet }
+        and any waiting in contact.waiting { waiting == sent }
     }
   }
 
@@ -225,12 +238,12 @@ fn Contact.release_packets(edit self, root: NodeId, now: Tick, edit tasks: List<
   claim @used_at == if is_ready_to_send(old self, root) { now } else { old @used_at }
 
   if not @waiting.is_empty() and @usable_card(root) is some(card) {
-    for waiting in @waiting { tasks.push(:send(waiting.packet, card)) }
+    for waiting in @waiting { tasks.push(:send(waiting, card)) }
     @waiting.clear()
     @used_at = now
   }
 
-  while @waiting.first() is some(oldest) and now - oldest.since >= patience {
+  while @waiting.first() is some(oldest) and oldest.is_overdue(now) {
     tasks.push(:give_up(oldest.packet))
     @waiting.pop_front()
   }

@@ -6,6 +6,8 @@ fn card(branch: u8, since: Tick = 0) -> Card {
   Card { id: friend, address: Address { root, path: [Int(branch)] }, since }
 }
 
+fn queued_at(since: Tick) -> Waiting { Waiting { packet, since } }
+
 fn knowing_friend() -> Contacts {
   var contacts = Contacts.new()
   contacts.introduce(friend, 0)
@@ -19,7 +21,7 @@ test "a packet waits for a lookup, and leaves once" {
   expect contacts.tick(root, 0) == [:look_up(friend)]
   expect contacts.learn(card(1))
   contacts.confirm(friend)
-  expect contacts.tick(root, 1) == [:send(packet, card(1))]
+  expect contacts.tick(root, 1) == [:send(queued_at(0), card(1))]
   expect contacts.tick(root, 50) == []
 }
 
@@ -46,7 +48,7 @@ test "a late card is ignored" {
   expect contacts.learn(card(3, since: 9))
   expect not contacts.learn(card(2, since: 5))
   contacts.queue(friend, packet, 10)
-  expect contacts.tick(root, 10) == [:send(packet, card(3, since: 9))]
+  expect contacts.tick(root, 10) == [:send(queued_at(10), card(3, since: 9))]
 }
 
 test "of two cards from one tick, the one after the move wins, and a restart beats both" {
@@ -66,13 +68,13 @@ test "a bounce only casts doubt on the address that it names" {
   var contacts = knowing_friend()
   contacts.doubt(friend, card(2).address)
   contacts.queue(friend, packet, 0)
-  expect contacts.tick(root, 0) == [:send(packet, card(1))]
+  expect contacts.tick(root, 0) == [:send(queued_at(0), card(1))]
 
   contacts.doubt(friend, card(1).address)
   contacts.queue(friend, packet, 1)
   expect contacts.tick(root, 1) == [:look_up(friend)]
   expect not contacts.learn(card(1))
-  expect contacts.tick(root, 2) == [:send(packet, card(1))]
+  expect contacts.tick(root, 2) == [:send(queued_at(1), card(1))]
 }
 
 test "a notice is repeated as a lookup until it's confirmed" {

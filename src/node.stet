@@ -516,7 +516,12 @@ pub fn Node.tick(edit self, now: Tick) {
     invariant learns_only(@tree.id, released, self)
 
     match task {
-      :send(packet, card) => @depart(packet, card, now)
+      // This node may itself have dropped the packet ahead, and so found the address dead.
+      :send(waiting, card) => if not @contacts.is_in_doubt(card.id) {
+        @depart(waiting.packet, card, now)
+      } else if not @contacts.put_back(card.id, waiting, now) {
+        @outbox.push(:gave_up(waiting.packet))
+      }
       :give_up(packet) => @outbox.push(:gave_up(packet))
       :notify(card) => @route(@packet_for(card, :notice(@contacts.has_traffic_with(card.id))), now)
       :look_up(wanted) => @spread(@lookup_for(wanted), none, now)

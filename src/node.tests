@@ -115,6 +115,44 @@ test "after a bounce, the next packet waits for a lookup" {
   expect node.take_lookups() == [parent, child]
 }
 
+// The sample node's packets, queued at these ticks, are released at tick 610 to an address below
+// it that nobody holds. Returns what it does with packets and lookups from then on, and when.
+fn after_dead_end(queued_at: [Tick]) -> List<Text> {
+  var node = sample_node(), lines = List<Text>()
+  for now in 2..=700 {
+    node.receive(parent, advert([], none, 1, now), now)
+    for index, tick in queued_at {
+      if tick == now { node.send(friend, PacketId(index + 1), now) }
+    }
+
+    if now == 610 {
+      header = Header { recipient: me, destination: at([1]) }
+      sender = Card { ..friend_card(), address: at([1, 9]) }
+      node.receive(parent, :packet(Packet { header, sender, body: :confirmation(1) }), now)
+    }
+
+    node.tick(now)
+    for action in node.take_actions() {
+      if action is :dropped(packet, _, _) { lines.push("{now} drops {Int(packet)}") }
+      if action is :gave_up(packet) { lines.push("{now} gives up {Int(packet)}") }
+      if action is :transmit(_, :lookup(_), _) and now >= 610 { lines.push("{now} looks") }
+    }
+  }
+
+  lines
+}
+
+test "the packets behind one that its sender drops are looked up next tick, and keep deadlines" {
+  expect after_dead_end([10, 10, 11, 40]) == [
+    "610 drops 1",
+    "610 gives up 2",
+    "611 gives up 3",
+    "611 looks",
+    "631 looks",
+    "640 gives up 4",
+  ]
+}
+
 test "a node that moves just after answering a lookup tells the asker" {
   var node = sample_node()
   node.receive(parent, lookup(me, 2), 2)
