@@ -359,7 +359,7 @@ test "the whole report of each example of an orphan that hears its descendant" w
 }
 
 test "the whole report of each example of an address in doubt" with scenarios {
-  name = each("sender_drops", "sender_refuses")
+  name = each("sender_drops", "sender_refuses", "old_packet", "still_right")
   with_tool(() => {
     expect run_command("", input: example("doubt/{name}.mesh"))
       == CommandResult { stdout: example("doubt/{name}.out") }
