@@ -60,6 +60,11 @@
   It tells each new correspondent its address until that's confirmed, even one that it only answered.
 - A sender that itself refuses or drops a packet loses just that one. Those behind it go on waiting,
   in order, as if sent on the next tick, but keep their deadlines, even one that falls on this tick.
+- A bounce puts its address in doubt. That ends only with word that its owner has moved or restarted
+  since taking it, or with the answer to a lookup made on or after the tick when the doubt began.
+  More bounces don't change that tick. No other message ends it, even if the address is still right.
+- A node doesn't send traffic or notices to an address in doubt, or readdress to it. It still answers
+  a message at the address that the message gives. A doubt is forgotten with its correspondent.
 - A correspondent is forgotten 600 ticks after a packet was last queued for it, sent to it or
   accepted from it. A stranger's lookup or notice is always answered. It makes the stranger a
   correspondent for 600 ticks only if the stranger has had such a packet for or from this node.

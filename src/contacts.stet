@@ -29,8 +29,8 @@ pub data Retry { at: Tick, wait: Size }
 
 pub data Contact {
   card: Card? = none,
-  // A packet to the card's address has bounced.
-  is_stale: Bool = false,
+  // When a packet to the card's address first bounced, if that address is still in doubt.
+  doubted_since: Tick? = none,
   // It hasn't yet confirmed our current address.
   is_owed_notice: Bool = false,
   // A packet has been queued for it or accepted from it. Otherwise we've only answered it.
@@ -72,7 +72,9 @@ pub spec fn is_renewed(by_id: Map<NodeId, Contact>, id: NodeId, now: Tick) -> Bo
 }
 
 spec fn is_ready_to_send(contact: Contact, root: NodeId) -> Bool {
-  not contact.waiting.is_empty() and not contact.is_stale and contact.card?.address.root == root
+  not contact.waiting.is_empty()
+    and contact.doubted_since is none
+    and contact.card?.address.root == root
 }
 
 pub fn Contacts.new(may_have_restarted: Bool = false) -> Contacts {
@@ -124,25 +126,35 @@ pub fn Contacts.learn(edit self, card: Card) -> Bool {
   }
 
   edit contact = @by_id.get(card.id) else return false
-  if contact.card is some(held) and (card.since, card.moves) < (held.since, held.moves) {
-    return false
+  if contact.card is some(held) {
+    if (card.since, card.moves) < (held.since, held.moves) { return false }
+
+    // The same card again shows nothing, since it may have been sent before its owner left.
+    if (card.since, card.moves) > (held.since, held.moves) { contact.doubted_since = none }
   }
 
   is_news = contact.card?.address != card.address
   contact.card = card
-  contact.is_stale = false
   if is_news { contact.retry = none }  // A notice that went to the old address can go again.
   is_news
 }
 
 // Stops using an address from which a packet has bounced.
-pub fn Contacts.doubt(edit self, id: NodeId, address: Address) {
+pub fn Contacts.doubt(edit self, id: NodeId, address: Address, now: Tick) {
   edit contact = @by_id.get(id) else return
-  if contact.card?.address == address { contact.is_stale = true }
+  if contact.card?.address == address and contact.doubted_since is none {
+    contact.doubted_since = now
+  }
+}
+
+// The correspondent has answered a lookup that we made at `asked_at`.
+pub fn Contacts.note_answer(edit self, id: NodeId, asked_at: Tick) {
+  edit contact = @by_id.get(id) else return
+  if contact.doubted_since is some(began) and asked_at >= began { contact.doubted_since = none }
 }
 
 pub fn Contacts.is_in_doubt(self, id: NodeId) -> Bool {
-  @by_id.get(id) is some(contact) and contact.is_stale
+  @by_id.get(id) is some(contact) and contact.doubted_since is not none
 }
 
 pub fn Contacts.owe_notices(edit self) {
@@ -169,7 +181,7 @@ pub fn Contacts.tick(edit self, root: NodeId, now: Tick) -> List<Task> {
       card.address.root == root
         and (old @by_id).get(card.id) is some(contact)
         and contact.card == card
-        and not contact.is_stale
+        and contact.doubted_since is none
         and any waiting in contact.waiting { waiting == sent }
     }
   }
@@ -188,12 +200,13 @@ pub fn Contacts.tick(edit self, root: NodeId, now: Tick) -> List<Task> {
     }
   }
 
-  // Only an idle correspondent is forgotten. The others keep their cards, and what they're owed,
-  // and nothing renews them here but a packet that leaves.
+  // Only an idle correspondent is forgotten. The others keep their cards, their doubts and what
+  // they're owed, and nothing renews them here but a packet that leaves.
   claim every id, earlier in old @by_id {
     if is_recent(earlier, now) or is_ready_to_send(earlier, root) {
       @by_id.get(id) is some(later)
         and later.card == earlier.card
+        and later.doubted_since == earlier.doubted_since
         and later.is_owed_notice == earlier.is_owed_notice
         and later.used_at == if is_ready_to_send(earlier, root) { now } else { earlier.used_at }
     } else {
@@ -231,7 +244,11 @@ pub fn Contacts.usable_card(self, id: NodeId, root: NodeId) -> read Card? {
 }
 
 fn Contact.usable_card(self, root: NodeId) -> read Card? {
-  if @card is some(card) and card.address.root == root and not @is_stale { card } else { none }
+  if @card is some(card) and card.address.root == root and @doubted_since is none {
+    card
+  } else {
+    none
+  }
 }
 
 fn Contact.release_packets(edit self, root: NodeId, now: Tick, edit tasks: List<Task>) {

@@ -66,15 +66,39 @@ test "an address under another root isn't used" {
 
 test "a bounce only casts doubt on the address that it names" {
   var contacts = knowing_friend()
-  contacts.doubt(friend, card(2).address)
+  contacts.doubt(friend, card(2).address, 0)
   contacts.queue(friend, packet, 0)
   expect contacts.tick(root, 0) == [:send(queued_at(0), card(1))]
 
-  contacts.doubt(friend, card(1).address)
+  contacts.doubt(friend, card(1).address, 1)
   contacts.queue(friend, packet, 1)
   expect contacts.tick(root, 1) == [:look_up(friend)]
+  contacts.note_answer(friend, 1)
   expect not contacts.learn(card(1))
   expect contacts.tick(root, 2) == [:send(queued_at(1), card(1))]
+}
+
+fn doubting_since(tick: Tick) -> Contacts {
+  var contacts = knowing_friend()
+  contacts.doubt(friend, card(1).address, tick)
+  contacts
+}
+
+test "a doubt outlasts the same card, but not a later one for the same address" {
+  var contacts = doubting_since(5)
+  _ = contacts.learn(card(1))
+  expect contacts.is_in_doubt(friend)
+
+  _ = contacts.learn(each(card(1, since: 2), Card { ..card(1), moves: 1 }))
+  expect not contacts.is_in_doubt(friend)
+}
+
+test "only a lookup made since the first bounce can end a doubt" {
+  var contacts = doubting_since(5)
+  contacts.doubt(friend, card(1).address, 9)
+  asked_at: Tick = each(4, 5, 6)
+  contacts.note_answer(friend, asked_at)
+  expect contacts.is_in_doubt(friend) == (asked_at == 4)
 }
 
 test "a notice is repeated as a lookup until it's confirmed" {

@@ -29,7 +29,7 @@ spec fn is_open(
     and detour.from == header.destination
     and contacts.by_id.get(header.recipient) is some(contact)
     and contact.card == detour.card
-    and not contact.is_stale
+    and contact.doubted_since is none
     and to != header.destination
     and to.root == own.root
     and is_new(detour, taken)

@@ -57,7 +57,7 @@ test "an address under another root isn't used, even if a neighbor is under that
 
 test "an address that's in doubt isn't used" {
   var contacts = holding(card(at([2])))
-  contacts.doubt(friend, at([2]))
+  contacts.doubt(friend, at([2]), 0)
   expect new_address(contacts) is none
 }
 

@@ -12,8 +12,10 @@ import ./tree { Advert, Tree, describes, has_heard, is_only_heard, is_overtaken,
 pub type Body =
   | traffic(PacketId, List<Detour>)
   | notice(has_traffic: Bool)  // The sender has moved. `has_traffic` is as in a Lookup.
-  | confirmation(Tick)         // It has seen the recipient's card with this stamp.
   | bounce(NodeId, Address)    // Traffic for this node, sent to this address, was dropped.
+  // It has seen the recipient's card with this stamp, in a notice or in a lookup made at
+  // `asked_at`.
+  | confirmation(Tick, asked_at: Tick?)
 
 // Every packet carries its sender's card, so that it can be answered.
 pub data Packet { header: Header, sender: Card, body: Body }
@@ -22,6 +24,7 @@ pub data Packet { header: Header, sender: Card, body: Body }
 pub data Lookup {
   wanted: NodeId,
   asker: Frozen<Card>,
+  asked_at: Tick,
   hops: Size,
   // The asker has lately had a packet for or from that node, and hasn't merely answered it.
   has_traffic: Bool,
@@ -148,7 +151,7 @@ spec fn is_traffic(packet: Packet, id: PacketId, header: Header) -> Bool {
   packet.body is :traffic(carried, _) and carried == id and packet.header == header
 }
 
-spec fn is_answer(body: Body) -> Bool { body is :confirmation(_) | :bounce(_, _) }
+spec fn is_answer(body: Body) -> Bool { body is :confirmation(_, _) | :bounce(_, _) }
 
 spec fn is_answer_to(sent: Packet, asker: Card) -> Bool {
   is_answer(sent.body)
@@ -201,6 +204,7 @@ spec fn is_spread(tree: Tree, sent: Lookup, received: Lookup) -> Bool {
   own = tree.position.address
   sent.wanted == received.wanted
     and sent.asker == received.asker
+    and sent.asked_at == received.asked_at
     and sent.has_traffic == received.has_traffic
     and sent.hops == received.hops + 1
     and own.root == received.asker.address.root
@@ -209,8 +213,8 @@ spec fn is_spread(tree: Tree, sent: Lookup, received: Lookup) -> Bool {
 
 // The node that confirms this card by this packet, if any.
 spec fn confirmer(card: Card, packet: Packet) -> NodeId? {
-  if packet.header.recipient != card.id or packet.body != :confirmation(card.since) { return none }
-  packet.sender.id
+  :confirmation(stamp, _) = packet.body else return none
+  if packet.header.recipient == card.id and stamp == card.since { packet.sender.id } else { none }
 }
 
 // Whether a message shows `me` that `other` has traffic with it.
@@ -242,9 +246,9 @@ spec fn is_noted(before: Node, after: Node, packet: Packet, now: Tick) -> Bool {
       is_up_to_date(after, packet.sender) and match packet.body {
         :traffic(_, _) => is_renewed(contacts, packet.sender.id, now)
         :bounce(id, address) => if packet.sender.id != id and contacts.get(id) is some(contact) {
-          if contact.card?.address == address { contact.is_stale }
+          if contact.card?.address == address { contact.doubted_since is not none }
         }
-        :notice(_) | :confirmation(_) => true
+        :notice(_) | :confirmation(_, _) => true
       }
     }
 }
@@ -415,7 +419,7 @@ pub fn Node.receive(edit self, neighbor: NodeId, take message: Message, now: Tic
   claim if old message is :packet(packet) and packet.body is :bounce(id, address) {
     if packet.header.recipient == @tree.id and packet.sender.id != id {
       if @contacts.by_id.get(id) is some(contact) and contact.card?.address == address {
-        contact.is_stale
+        contact.doubted_since is not none
       }
     }
   }
@@ -524,7 +528,7 @@ pub fn Node.tick(edit self, now: Tick) {
       }
       :give_up(packet) => @outbox.push(:gave_up(packet))
       :notify(card) => @route(@packet_for(card, :notice(@contacts.has_traffic_with(card.id))), now)
-      :look_up(wanted) => @spread(@lookup_for(wanted), none, now)
+      :look_up(wanted) => @spread(@lookup_for(wanted, now), none, now)
     }
   }
 
@@ -563,9 +567,9 @@ fn Node.packet_for(self, card: Card, take body: Body) -> Packet {
   Packet { header: Header { recipient: card.id, destination: card.address }, sender: @card, body }
 }
 
-fn Node.lookup_for(self, wanted: NodeId) -> Lookup {
+fn Node.lookup_for(self, wanted: NodeId, now: Tick) -> Lookup {
   has_traffic = @contacts.has_traffic_with(wanted)
-  Lookup { wanted, asker: Frozen.of(copy @card), hops: 0, has_traffic }
+  Lookup { wanted, asker: Frozen.of(copy @card), asked_at: now, hops: 0, has_traffic }
 }
 
 fn Node.depart(edit self, packet: PacketId, card: Card, now: Tick) {
@@ -681,9 +685,12 @@ fn Node.accept(edit self, packet: Packet, now: Tick) -> Packet? {
       @contacts.keep(sender.id, now)
       @outbox.push(:deliver(id, packet.header))
     }
-    :notice(has_traffic) => return @confirm(sender, has_traffic, now)
-    :confirmation(stamp) => if stamp == @card.since { @contacts.confirm(sender.id) }
-    :bounce(recipient, address) => @contacts.doubt(recipient, address)
+    :notice(has_traffic) => return @confirm(sender, has_traffic, none, now)
+    :confirmation(stamp, asked_at) => {
+      if stamp == @card.since { @contacts.confirm(sender.id) }
+      if asked_at is some(tick) { @contacts.note_answer(sender.id, tick) }
+    }
+    :bounce(recipient, address) => @contacts.doubt(recipient, address, now)
   }
 
   @learn(sender)
@@ -695,11 +702,11 @@ fn Node.learn(edit self, card: Card) {
 }
 
 // Takes note of a card, and returns the answer, which carries our own.
-fn Node.confirm(edit self, card: Card, has_traffic: Bool, now: Tick) -> Packet {
+fn Node.confirm(edit self, card: Card, has_traffic: Bool, asked_at: Tick?, now: Tick) -> Packet {
   // If notices alone made correspondents, two nodes that kept moving would never forget each other.
   if has_traffic { @contacts.introduce(card.id, now) }
   @learn(card)
-  @packet_for(card, :confirmation(card.since))
+  @packet_for(card, :confirmation(card.since, asked_at))
 }
 
 fn Node.receive_lookup(edit self, neighbor: NodeId, lookup: Lookup, now: Tick) {
@@ -728,7 +735,7 @@ fn Node.receive_lookup(edit self, neighbor: NodeId, lookup: Lookup, now: Tick) {
   }
 
   if lookup.wanted == @tree.id {
-    answer = @confirm(lookup.asker, lookup.has_traffic, now)
+    answer = @confirm(lookup.asker, lookup.has_traffic, lookup.asked_at, now)
     @route(answer, now)
     return
   }
