@@ -145,10 +145,14 @@ and treats it the same in every other way.
   earlier, and each move is stamped later than the last, if the clock doesn't run backward. That the
   order holds across a restart is only tested.
 - **Queues.** The packets that wait for a recipient are released only with the address that's held
-  for that recipient, and only if it's under the sender's root and isn't in doubt. Another node's
-  bounce puts the address that it names in doubt. Doubt is checked again as each packet departs.
-  It's only tested that a sender's own drop puts the address in doubt, that each packet leaves in
-  order or is given up in time, and that its header gets that address.
+  for that recipient, and only if it's under the sender's root. None departs while that address is in
+  doubt. It's only tested that each packet leaves in order or is given up in time, and that its
+  header gets that address.
+- **Doubt.** Another node's bounce puts the address that it names in doubt. No message ends a doubt
+  or changes its tick, unless it shows that the owner has since moved or restarted, or answers a
+  lookup that's dated on or after that tick. An answer has its lookup's date, and the answer to a
+  notice has none. It's only tested that those messages do end the doubt, that doubts and lookups
+  are dated truly, and that a sender's own drop starts a doubt ([doubt.tests](src/doubt.tests)).
 - **Repeats.** A node's table of held messages takes a message if, and only if, its link has retries.
   When the wait ends, the message is abandoned for one of the three reasons in NOTES.md, or else
   repeated, unchanged and to the same neighbor, N times at most. An acknowledgment settles just the

@@ -159,19 +159,27 @@ spec fn is_answer_to(sent: Packet, asker: Card) -> Bool {
     and sent.header.destination == asker.address
 }
 
+spec fn is_answer_to_lookup(sent: Packet, lookup: Lookup) -> Bool {
+  is_answer_to(sent, lookup.asker)
+    and sent.body == :confirmation(lookup.asker.since, lookup.asked_at)
+}
+
 // A packet goes on or is answered, but an answer is never answered. So every exchange ends.
 spec fn may_follow(sent: Packet, received: Packet) -> Bool {
   is_passed_on(sent, received)
     or is_readdressed(sent, received)
     or (is_answer_to(sent, received.sender)
       and not is_answer(received.body)
-      and is_true_bounce(sent.body, received))
+      and is_true_answer(sent.body, received))
 }
 
-// Any answer to traffic is a bounce, which names the address that its sender used.
-spec fn is_true_bounce(answer: Body, received: Packet) -> Bool {
+// Any answer to traffic is a bounce, which names the address that its sender used. The answer to a
+// notice can't pass for the answer to a lookup.
+spec fn is_true_answer(answer: Body, received: Packet) -> Bool {
   if received.body is :traffic(_, taken) {
     answer == :bounce(received.header.recipient, first_address(received.header, taken))
+  } else {
+    answer == :confirmation(received.sender.since, none)
   }
 }
 
@@ -258,6 +266,33 @@ spec fn still_owes(before: Node, after: Node, settled: NodeId?) -> Bool {
   every id, earlier in before.contacts.by_id {
     if earlier.is_owed_notice and id != before.tree.id and settled != id {
       after.contacts.by_id.get(id) is some(later) and later.is_owed_notice
+    }
+  }
+}
+
+// The card's owner, if the card shows that it has moved or restarted since the one that's held, or
+// comes in answer to a lookup that was made on or after the tick when the doubt began.
+spec fn cleared_by(node: Node, card: Card, asked_at: Tick?) -> NodeId? {
+  contact = try node.contacts.by_id.get(card.id)
+  has_moved = contact.card is some(held) and is_older(held, card)
+  is_fresh = asked_at is some(asked) and contact.doubted_since is some(began) and asked >= began
+  if has_moved or is_fresh { card.id } else { none }
+}
+
+spec fn cleared_by_packet(node: Node, packet: Packet) -> NodeId? {
+  asked_at: Tick? = if packet.body is :confirmation(_, tick) { tick } else { none }
+  if packet.header.recipient == node.tree.id {
+    cleared_by(node, packet.sender, asked_at)
+  } else {
+    none
+  }
+}
+
+// Each doubt about another node still stands, from the same tick, unless that node is `cleared`.
+spec fn still_doubts(before: Node, after: Node, cleared: NodeId?) -> Bool {
+  every id, earlier in before.contacts.by_id {
+    if earlier.doubted_since is not none and id != before.tree.id and cleared != id {
+      after.contacts.by_id.get(id) is some(later) and later.doubted_since == earlier.doubted_since
     }
   }
 }
@@ -358,7 +393,7 @@ pub fn Node.receive(edit self, neighbor: NodeId, take message: Message, now: Tic
     if @outbox[at] is :transmit(_, :packet(sent), _) {
       at == @outbox.size - 1 and match old message {
         :packet(received) => may_follow(sent, received)
-        :lookup(lookup) => lookup.wanted == @tree.id and is_answer_to(sent, lookup.asker)
+        :lookup(lookup) => lookup.wanted == @tree.id and is_answer_to_lookup(sent, lookup)
         :advert(_) => false
       }
     }
@@ -423,6 +458,13 @@ pub fn Node.receive(edit self, neighbor: NodeId, take message: Message, now: Tic
       }
     }
   }
+
+  // Only word of a move or a restart ends a doubt, or else the answer to a fresh lookup.
+  claim still_doubts(old self, self, match old message {
+    :packet(packet) => cleared_by_packet(old self, packet)
+    :lookup(lookup) => cleared_by(old self, lookup.asker, none)
+    :advert(_) => none
+  })
 
   // A notice to another node stays owed until that node confirms this one's current stamp.
   claim still_owes(
@@ -575,7 +617,7 @@ fn Node.lookup_for(self, wanted: NodeId, now: Tick) -> Lookup {
 fn Node.depart(edit self, packet: PacketId, card: Card, now: Tick) {
   proved require card.address.root == @tree.position.address.root
   proved require card.id == @tree.id or @contacts.by_id.get(card.id)?.card == card
-  proved require not @contacts.is_in_doubt(card.id)
+  proved require @contacts.by_id.get(card.id)?.doubted_since is none
   claim learns_only(@tree.id, old self, self)
   claim still_owes(old self, self, none)
 
@@ -603,6 +645,7 @@ fn Node.route(edit self, take packet: Packet, now: Tick) {
   claim readdresses_only(given, old self, self)
   claim learns_only(given.sender.id, old self, self)
   claim still_owes(old self, self, confirmer(@card, given))
+  claim still_doubts(old self, self, cleared_by_packet(old self, given))
   claim is_noted(old self, self, given, now)
 
   next = @handle(packet, now) else return
@@ -644,13 +687,14 @@ fn Node.handle(edit self, take packet: Packet, now: Tick) -> Packet? {
       next.sender == @card
         and is_answer_to(next, given.sender)
         and not is_answer(given.body)
-        and is_true_bounce(next.body, given)
+        and is_true_answer(next.body, given)
     }
   }
 
   claim readdresses_only(given, old self, self)
   claim learns_only(given.sender.id, old self, self)
   claim still_owes(old self, self, confirmer(@card, given))
+  claim still_doubts(old self, self, cleared_by_packet(old self, given))
   claim is_noted(old self, self, given, now)
   claim if given.header.recipient == @tree.id and given.body is :traffic(_, _) { result is none }
 
@@ -678,6 +722,10 @@ fn Node.handle(edit self, take packet: Packet, now: Tick) -> Packet? {
 
 fn Node.accept(edit self, packet: Packet, now: Tick) -> Packet? {
   proved require packet.header.recipient == @tree.id
+  claim learns_only(packet.sender.id, old self, self)
+  claim still_owes(old self, self, confirmer(@card, packet))
+  claim still_doubts(old self, self, cleared_by_packet(old self, packet))
+  claim is_noted(old self, self, packet, now)
 
   sender = packet.sender
   match packet.body {
@@ -698,11 +746,17 @@ fn Node.accept(edit self, packet: Packet, now: Tick) -> Packet? {
 }
 
 fn Node.learn(edit self, card: Card) {
+  claim still_doubts(old self, self, cleared_by(old self, card, none))
+
   if @contacts.learn(card) { @outbox.push(:learned(card)) }
 }
 
 // Takes note of a card, and returns the answer, which carries our own.
 fn Node.confirm(edit self, card: Card, has_traffic: Bool, asked_at: Tick?, now: Tick) -> Packet {
+  claim still_owes(old self, self, none)
+  claim still_doubts(old self, self, cleared_by(old self, card, none))
+  claim is_up_to_date(self, card)
+
   // If notices alone made correspondents, two nodes that kept moving would never forget each other.
   if has_traffic { @contacts.introduce(card.id, now) }
   @learn(card)
@@ -713,7 +767,7 @@ fn Node.receive_lookup(edit self, neighbor: NodeId, lookup: Lookup, now: Tick) {
   // The only packet that a lookup leads to is one answer, from the node that it's looking for.
   claim every at in (old @outbox).size..@outbox.size {
     if @outbox[at] is :transmit(_, :packet(sent), _) {
-      at == @outbox.size - 1 and lookup.wanted == @tree.id and is_answer_to(sent, lookup.asker)
+      at == @outbox.size - 1 and lookup.wanted == @tree.id and is_answer_to_lookup(sent, lookup)
     }
   }
 
@@ -728,6 +782,7 @@ fn Node.receive_lookup(edit self, neighbor: NodeId, lookup: Lookup, now: Tick) {
   }
 
   claim still_owes(old self, self, none)
+  claim still_doubts(old self, self, cleared_by(old self, lookup.asker, none))
   claim if lookup.wanted == @tree.id { is_up_to_date(self, lookup.asker) }
   claim every id: NodeId {
     @contacts.by_id.has(id)
@@ -750,6 +805,13 @@ fn Node.receive_lookup(edit self, neighbor: NodeId, lookup: Lookup, now: Tick) {
 }
 
 fn Node.spread(edit self, lookup: Lookup, came_from: NodeId?, now: Tick) {
+  claim identical(@contacts, old @contacts) and identical(@tree, old @tree)
+  claim every at in (old @outbox).size..@outbox.size {
+    @outbox[at] is :transmit(to, :lookup(sent), _)
+      and came_from != to
+      and sent == Lookup { ..lookup, hops: lookup.hops + 1 }
+  }
+
   for id, _ in @tree.neighbors {
     if came_from != id and @is_tree_link(id) {
       sent = Lookup { ..lookup, hops: lookup.hops + 1 }
