@@ -365,3 +365,10 @@ test "the whole report of each example of an address in doubt" with scenarios {
       == CommandResult { stdout: example("doubt/{name}.out") }
   })
 }
+
+test "the whole report of two series whose packets fall on one tick" with scenarios {
+  with_tool(() => {
+    expect run_command("", input: example("series.mesh"))
+      == CommandResult { stdout: example("series.out") }
+  })
+}
