@@ -110,6 +110,26 @@ test "repeated traffic includes its last tick" {
   expect outcomes("link a b\nat 10 send a b every 5 until 19\nend 30").size == 2
 }
 
+test "packets are numbered by tick, with repeats last, and then by line" (series: List<(u8, u8)>) {
+  var text = "end 20\n", expected = List<(Int, Bool, Int)>()
+  for line, (offset, gap) in series {
+    (first, period) = (Int(offset) % 8, Int(gap) % 6 + 1)
+    text.add("link a n{line}\nat {first} send a n{line} every {period} until 20\n")
+    for tick in first..=20 by period { expected.push((tick, tick > first, line)) }
+  }
+
+  plan = scenario.parse(text)
+  var simulation = Simulation.new(plan), recipients = List<(PacketId, Text)>()
+  while not simulation.is_over() {
+    for entry in simulation.step() {
+      :finished(journey, _) = entry else continue
+      recipients.push((journey.id, plan.names[Int(journey.to)]))
+    }
+  }
+
+  expect recipients.sorted().map(pair => pair.1) == expected.sorted().map(sent => "n{sent.2}")
+}
+
 // At tick 23, r starts, answers c's lookup and then moves. Its notice overtakes that answer.
 test "a node that moves on the tick that it starts isn't taken to have moved back" {
   plan = scenario.parse("""
