@@ -70,9 +70,9 @@
   correspondent for 600 ticks only if the stranger has had such a packet for or from this node.
 - A packet waits 600 ticks for an address. An unanswered notice or lookup is repeated as a lookup
   after 20 ticks, and the wait doubles up to 160.
-- Each tick runs the scenario's events in the order of their lines, with repeated packets last, then
-  arrivals, then the nodes' timers. A message is lost if its link is cut when it leaves or arrives,
-  or if its receiver is down when it arrives.
+- Each tick runs the scenario's events in the order of their lines, then the repeats of `send` lines
+  in the order of theirs, then arrivals, then the nodes' timers. A message is lost if its link is cut
+  when it leaves or arrives, or if its receiver is down when it arrives.
 - Links and cuts at tick 0 get no lines in the report.
 - Only traffic is counted as refused or lost, and not notices or lookups. A delivered packet that had
   no path when it left is left out of the path totals.

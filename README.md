@@ -187,6 +187,8 @@ never out of date.
   change to the links ([main.tests](src/main.tests)).
 - When a circle of old addresses is cut short, the sender gets its bounce and finds the recipient
   again ([simulation.tests](src/simulation.tests), on examples).
+- Packets are numbered by tick and then by line, with a tick's repeats last (the same file, on random
+  series).
 - Examples alone test the scenario reader, the report's other lines, and its counts of adverts,
   lookups, notices, acknowledgments, and discarded and abandoned messages.
 

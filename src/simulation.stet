@@ -7,7 +7,7 @@ import ./network { Loss, Network, Transit }
 import ./node { Action, Message, Node }
 import ./retries { Label, MessageId, Settings }
 import ./routing { Drop }
-import ./scenario { Event, Quality, Scenario }
+import ./scenario { Event, Quality, Scenario, Step }
 import ./ticks { Tick }
 
 // How far a packet had to go when it left its sender.
@@ -88,15 +88,16 @@ pub type Simulation {
   pub readonly retry_load: RetryLoad = RetryLoad {},
   end: Tick,
   network: Network<Frame>,
-  schedule: Map<Tick, List<Event>>,
+  // A series is put here again for each repeat, and its step keeps the tick of its first packet.
+  schedule: Map<Tick, List<Step>>,
   journeys: Map<PacketId, Journey> = Map(),
   crossings: Map<PacketId, Crossing> = Map(),
   entries: List<Entry> = [],
 }
 
 pub fn Simulation.new(scenario: Scenario) -> Simulation {
-  var schedule = Map<Tick, List<Event>>()
-  for step in scenario.steps { schedule.get_or_insert(step.at, []).push(step.event) }
+  var schedule = Map<Tick, List<Step>>()
+  for step in scenario.steps { schedule.get_or_insert(step.at, []).push(step) }
 
   Simulation {
     nodes: List<Node?>.filled_by(scenario.names.size, id => Node.new(NodeId(id), 0)),
@@ -110,8 +111,9 @@ pub fn Simulation.is_over(self) -> Bool { @now > @end }
 
 // Runs one tick: the scenario's events, then the messages that arrive, then each node's timers.
 pub fn Simulation.step(edit self) -> List<Entry> {
-  events = @schedule.swap_remove(@now) else []
-  for event in events { @apply(event) }
+  var steps = @schedule.swap_remove(@now) else []
+  steps.sort_by(step => (step.at < @now, step.line))  // Repeats come last.
+  for step in steps { @apply(step) }
   for transit in take @network.take_arrivals(@now) { @arrive(transit) }
   for index in 0..@nodes.size {
     if edit @nodes[index] is some(running) {
@@ -129,10 +131,10 @@ pub fn Simulation.step(edit self) -> List<Entry> {
   replace(edit @entries, [])
 }
 
-fn Simulation.apply(edit self, event: Event) {
-  if event is not :send(_, _, _) { @entries.push(:changed(event)) }
+fn Simulation.apply(edit self, step: Step) {
+  if step.event is not :send(_, _, _) { @entries.push(:changed(step.event)) }
 
-  match event {
+  match step.event {
     :link(a, b, quality) => {
       @network.link(a, b, quality)
       if quality.retries > 0 { @has_retries = true }
@@ -149,7 +151,7 @@ fn Simulation.apply(edit self, event: Event) {
     :send(from, to, repeat) => {
       @send(from, to)
       if repeat is some(series) and series.period <= series.until - @now {
-        @schedule.get_or_insert(@now + series.period, []).push(event)
+        @schedule.get_or_insert(@now + series.period, []).push(step)
       }
     }
   }
