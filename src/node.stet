@@ -7,7 +7,10 @@ import ./receipts { Receipts, Verdict, is_barred, still_bars }
 import ./retries { Label, MessageId, Retries, Settings }
 import ./routing { Drop, Header, Hop, decide, is_nearest, is_progress }
 import ./ticks { Tick }
-import ./tree { Advert, Tree, describes, has_heard, is_only_heard, is_overtaken, is_placed }
+import ./tree {
+  Advert, Tree, describes, follows_child, has_heard, is_only_heard, is_overtaken, is_placed,
+  keeps_ranks,
+}
 
 pub type Body =
   | traffic(PacketId, List<Detour>)
@@ -72,9 +75,10 @@ pub type Node {
       and every at in (old @outbox).size..@outbox.size { is_allowed(@tree, @outbox[at]) }
   }
 
-  // A node moves only in its tick, and reports a move nowhere else.
+  // A node moves only in its tick. Nothing else reports a move, or changes its ranks.
   claim every method except [tick, update_position] {
     @tree.position == old @tree.position
+      and identical(@tree.ranks, old @tree.ranks)
       and every at in (old @outbox).size..@outbox.size { @outbox[at] is not :moved(_, _) }
   }
 
@@ -521,7 +525,8 @@ pub fn Node.receive_acknowledgment(edit self, id: MessageId) { @retries.settle(i
 pub fn Node.tick(edit self, now: Tick) {
   spec start = (old @outbox).size
   spec before = (old @tree).position
-  claim is_placed(@tree.id, @tree.position, @tree.neighbors)
+  claim is_placed(@tree.id, @tree.position, @tree.neighbors) and not follows_child(@tree)
+  claim keeps_ranks(old @tree, @tree)
 
   // A tick may forget a neighbor, but never changes what one has said.
   claim every id, neighbor in @tree.neighbors { (old @tree).neighbors.get(id) == neighbor }
@@ -649,7 +654,10 @@ fn Node.route(edit self, take packet: Packet, now: Tick) {
   claim is_noted(old self, self, given, now)
 
   next = @handle(packet, now) else return
+  spec between = self
+  prove cleared_by_packet(between, next) is none or next.sender.id == @tree.id
   _ = @handle(next, now)
+  prove still_doubts(between, self, none)
 }
 
 fn Node.handle(edit self, take packet: Packet, now: Tick) -> Packet? {

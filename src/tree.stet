@@ -75,7 +75,7 @@ pub spec fn is_placed(id: NodeId, position: Position, neighbors: Map<NodeId, Nei
 }
 
 // The latest advert from a node's parent names that node as its own parent.
-spec fn follows_child(tree: Tree) -> Bool {
+pub spec fn follows_child(tree: Tree) -> Bool {
   tree.position.parent is some(id)
     and tree.neighbors.get(id) is some(parent)
     and parent.position.parent == tree.id
@@ -91,7 +91,7 @@ spec fn is_worse(rank: Rank, other: Rank) -> Bool {
 
 // `later` is the same node with no restart between, and is no worse off under any root that it
 // could follow.
-spec fn keeps_ranks(earlier: Tree, later: Tree) -> Bool {
+pub spec fn keeps_ranks(earlier: Tree, later: Tree) -> Bool {
   later.id == earlier.id and every root: NodeId {
     if root < earlier.id and earlier.ranks.get(root) is some(held) {
       later.ranks.get(root) is some(rank) and not is_worse(rank, held)
