@@ -40,15 +40,24 @@ a comment. Names use letters, digits, `-` and `_`. The node that's named first i
 | `end TICK` | The last tick to simulate. This is required. |
 | `seed NUMBER` | Chooses the losses and jitter. The same scenario always gives the same report. |
 
-A run mostly takes time in proportion to its links and ticks: about 20 seconds and 90 MB for a grid
-of 10,000 nodes over 2,000 ticks. Long addresses and large hubs cost more: a line of 2,000 nodes
-takes about 9 seconds to settle, and a hub with 20,000 neighbors about 4.
+With little traffic, a run takes time in proportion to its links and ticks: about 15 seconds and
+130 MB for a grid of 10,000 nodes over 2,000 ticks. Long addresses and large hubs cost more: a line
+of 2,000 nodes takes about 20 seconds and 180 MB to settle, and a hub with 20,000 neighbors about 6
+seconds.
+
+When every node sends to one gateway, the cost grows with the square of the nodes, since each sender's
+lookup crosses the whole tree. A hub with 1,000 leaves that all send at once to another leaf takes
+a million lookups and about 170 MB. With 2,000 it takes four million, and about 680 MB.
 
 ## Retries
 On a link with `retries N`, a node holds each message, other than an advert or an acknowledgment,
 until its neighbor acknowledges it. It repeats the message every 2 × (delay + jitter) ticks, up to N
 times, and then abandons it. A packet is only lost there if no copy was acted on, and then its line
 ends like `is lost between a and b after 3 tries`. Nothing is resent from end to end.
+
+Retries help little on poor links. Adverts aren't repeated, so the tree keeps renumbering, and packets
+are dropped with no route. With `retries 15` and 10,000 packets, a grid of 15 by 10 nodes delivers 99%
+at 10% loss, 81 to 85% at 20%, and only 32 to 40% at 30%, over ten seeds.
 
 `Messages` counts first tries. If any link ever has retries, the totals end with these, as they do in
 [the examples](examples/retries).
