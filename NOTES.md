@@ -1,12 +1,7 @@
 # Notes
 
 ## Open questions about the spec
-- **May a node readdress one packet to the same address twice?** Here it may not, unless it has since
-  heard that the recipient took that address anew. The ticket has no such exception, but without it
-  two nodes that hold different old addresses pass a packet back and forth forever, and no bounce
-  ever corrects them. That breaks rules 2 and 6, so the packet is refused or dropped the second time,
-  and bounces. A node can't tell whether a notice is about to break the circle, so this also ends a
-  packet that more laps would have saved.
+None.
 
 ## Rules that must always hold
 1. A node never accepts a packet that's meant for another, even if it has inherited the address.
@@ -84,7 +79,9 @@
 - A node that would refuse traffic, or drop it with no route, readdresses it to the address that it
   holds for the recipient as a correspondent. That address has to differ from the packet's, be under
   the node's own root and not be in doubt, and some neighbor has to be nearer to it than the node is.
-  The open question above has the one exception. Notices, answers and bounces are never readdressed.
+  Notices, answers and bounces are never readdressed.
+- A node doesn't readdress one packet to the same address twice, unless it has since heard that the
+  recipient took that address anew. The second time, the packet is refused or dropped, and bounces.
 - The packet goes on at once, whatever the last hop believed, and may be readdressed again. The new
   address needn't be newer than the packet's, and may be one that it had before.
 - Readdressing sends no bounce, and doesn't make the node remember the recipient for longer. If the
