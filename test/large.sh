@@ -74,3 +74,11 @@ awk 'BEGIN {
   }
 }' | "$PROGRAM" --summary > report
 expect_lines report 'Packets: 11001' '  delivered: 11001' 'Readdressed packets: 10000'
+
+# 100,000 packets wait at s while g moves. s drops the first itself, and keeps the rest.
+awk 'BEGIN {
+  print "link r s\nlink s g\nat 20 send s g\nat 30 cut r s\nat 30 cut s g\nat 30 link r g"
+  for (n = 0; n < 1000; n++) print "at 100 send s g every 1 until 199"
+  print "at 200 link r s\nend 260"
+}' | "$PROGRAM" --summary > report
+expect_lines report 'Packets: 100001' '  delivered: 100000' '  dropped with no route: 1'
