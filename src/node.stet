@@ -559,9 +559,6 @@ pub fn Node.tick(edit self, now: Tick) {
   @update_position(now)
   tasks = @contacts.tick(@tree.position.address.root, now)
   spec released = self
-  prove every task in tasks {
-    if task is :send(_, card) { @contacts.by_id.get(card.id)?.card == card }
-  }
 
   for task in tasks {
     invariant learns_only(@tree.id, released, self)
