@@ -4,34 +4,52 @@ import ./plain_report { expected_lines, expected_totals }
 import ./storms { Storm, make_storm }
 import ./witness { watch }
 
-const village: [u8] = embed "../examples/village.mesh"
-const village_report: [u8] = embed "../examples/village.out"
 const examples = embed "../examples/"
+
+fn example(file: Str) -> Text {
+  (_, bytes) = examples.first_where(((name, _)) => name == file) else panic("there's no {file}")
+  bytes.utf8() else panic("the examples are UTF-8")
+}
+
+// The names of the examples that have a file with this ending.
+fn examples_with(ending: Str) -> List<Text> {
+  examples.filter_map(((file, _)) => file.strip_suffix(ending).map(name => copy name))
+}
 
 fn with_tool(scene: fn()) {
   scenarios.run(main, autostart: false, () => {
-    scenarios.write_file("village", village)
+    scenarios.write_file("village", example("village.mesh"))
     scene()
   })
 }
 
-fn expected_report() -> Str { village_report.utf8() else panic("the report is UTF-8") }
-
-fn example(file: Str) -> Text {
-  (_, bytes) = examples.first_where(((name, _)) => name == file) else panic("it's there")
-  bytes.utf8() else panic("the examples are UTF-8")
+test "each example has a report or a summary, so that none goes untested" {
+  name = each(examples_with(".mesh"))
+  expect examples_with(".out").has(name) or examples_with(".summary").has(name)
 }
 
-test "the village's whole report" with scenarios {
+test "each example prints its report, from a file or from standard input" with scenarios {
+  name = each(examples_with(".out"))
+  (text, expected) = (example("{name}.mesh"), CommandResult { stdout: example("{name}.out") })
   with_tool(() => {
-    expect run_command("village") == CommandResult { stdout: expected_report() }
+    scenarios.write_file("example.mesh", text)
+    expect run_command("example.mesh") == expected
+    expect run_command("", input: text) == expected
+  })
+}
+
+test "each example that has a summary prints it" with scenarios {
+  name = each(examples_with(".summary"))
+  with_tool(() => {
+    expect run_command("-s", input: example("{name}.mesh"))
+      == CommandResult { stdout: example("{name}.summary") }
   })
 }
 
 test "a summary is the report's totals alone" with scenarios {
   with_tool(() => {
     summary = run_command("--summary village").stdout
-    expect summary.starts_with("Address changes:") and expected_report().ends_with(summary)
+    expect summary.starts_with("Address changes:") and example("village.out").ends_with(summary)
   })
 }
 
@@ -104,6 +122,22 @@ test "a mistake exits with 1, and a file that can't be read with 2" with scenari
       == CommandResult { exit_code: 1, stderr: "mesh: the scenario isn't UTF-8\n" }
     expect run_command("x")
       == CommandResult { exit_code: 2, stderr: "mesh: \"x\": no such file or folder\n" }
+  })
+}
+
+test "a mistake is found in order of time, and reported by its line" with scenarios {
+  with_tool(() => {
+    stderr = "mesh: line 3: there's no such link at that tick\n"
+    expect run_command("", input: "link a b\nlink b c\nat 9 cut a b\nat 8 cut b a\nend 20\n")
+      == CommandResult { exit_code: 1, stderr }
+  })
+}
+
+test "standard input doesn't stand in for a file that's missing" with scenarios {
+  with_tool(() => {
+    stderr = "mesh: \"nowhere.mesh\": no such file or folder\n"
+    expect run_command("nowhere.mesh", input: "link a b\nend 5\n")
+      == CommandResult { exit_code: 2, stderr }
   })
 }
 
@@ -227,21 +261,6 @@ test "a link's line shows its retries, if it has any" with scenarios {
   })
 }
 
-test "the whole report of each example with retries" with scenarios {
-  name = each(
-    "overtaken",
-    "lost_acknowledgment",
-    "cut_links",
-    "receiver_restarts",
-    "sender_restarts",
-    "delay_changes",
-  )
-  with_tool(() => {
-    expect run_command("", input: example("retries/{name}.mesh"))
-      == CommandResult { stdout: example("retries/{name}.out") }
-  })
-}
-
 test "a summary ends with the retries too, and a link with 0 adds nothing to them" with scenarios {
   input = "link a b\nlink b c retries 0\nretries 3\nat 10 send a c\nend 30\n"
   summary = """
@@ -317,58 +336,5 @@ test "the largest delay, jitter and retries don't overflow" with scenarios {
   input = "link a b\nat 10 send a b every 10 until 20\nat 20 {link}\nend 30"
   with_tool(() => {
     expect run_command("", input: input).stdout.contains("packet 2 from a to b is still on its way")
-  })
-}
-
-test "the whole report of each example of readdressing" with scenarios {
-  name = each(
-    "dead_end",
-    "heir_knows_nothing",
-    "heir_knows",
-    "moved_back",
-    "dropped_later",
-    "no_nearer_neighbor",
-    "in_doubt",
-  )
-  with_tool(() => {
-    expect run_command("", input: example("readdressing/{name}.mesh"))
-      == CommandResult { stdout: example("readdressing/{name}.out") }
-  })
-}
-
-test "a summary counts a packet that's readdressed to a new root" with scenarios {
-  with_tool(() => {
-    expect run_command("-s", input: example("readdressing/new_root.mesh"))
-      == CommandResult { stdout: example("readdressing/new_root.summary") }
-  })
-}
-
-test "two nodes that are cut off on a slow link settle at once" with scenarios {
-  with_tool(() => {
-    expect run_command("-s", input: example("descendants/slow_child.mesh"))
-      == CommandResult { stdout: example("descendants/slow_child.summary") }
-  })
-}
-
-test "the whole report of each example of an orphan that hears its descendant" with scenarios {
-  name = each("grandchild", "restart")
-  with_tool(() => {
-    expect run_command("", input: example("descendants/{name}.mesh"))
-      == CommandResult { stdout: example("descendants/{name}.out") }
-  })
-}
-
-test "the whole report of each example of an address in doubt" with scenarios {
-  name = each("sender_drops", "sender_refuses", "old_packet", "still_right")
-  with_tool(() => {
-    expect run_command("", input: example("doubt/{name}.mesh"))
-      == CommandResult { stdout: example("doubt/{name}.out") }
-  })
-}
-
-test "the whole report of two series whose packets fall on one tick" with scenarios {
-  with_tool(() => {
-    expect run_command("", input: example("series.mesh"))
-      == CommandResult { stdout: example("series.out") }
   })
 }
