@@ -4,7 +4,8 @@
 import random
 import ./address { Address, Branch, NodeId }
 import ./contacts { Card, PacketId }
-import ./node { Action, Body, Message, Node, Packet }
+import ./messages { Body, Message, Packet }
+import ./node { Node }
 import ./routing { Header }
 import ./ticks { Tick }
 import ./tree { Advert, Position }

@@ -2,7 +2,8 @@
 // checks it against the storm's model. Unlike a node, it never forgets and never restarts.
 import ./address { NodeId }
 import ./contacts { PacketId }
-import ./node { Message, Node }
+import ./messages { Message }
+import ./node { Node }
 import ./retries { Held, MessageId }
 import ./storms { Link, Storm }
 

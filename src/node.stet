@@ -2,7 +2,11 @@
 // and leaves what it wants done in its outbox.
 import ./address { Address, NodeId, distance }
 import ./contacts { Card, Contacts, PacketId, is_older, is_recent, is_renewed, keeps_cards }
-import ./detours { Detour, find_detour, first_address, is_new }
+import ./detours { Detour, find_detour, first_address }
+import ./messages {
+  Body, Lookup, Message, Packet, confirmer, is_answer, is_answer_to, is_answer_to_lookup,
+  is_passed_on, is_readdressed, is_traffic, is_true_answer, may_follow, shows_traffic,
+}
 import ./receipts { Receipts, Verdict, is_barred, still_bars }
 import ./retries { Label, MessageId, Retries, Settings }
 import ./routing { Drop, Header, Hop, decide, is_nearest, is_progress }
@@ -11,29 +15,6 @@ import ./tree {
   Advert, Tree, describes, follows_child, has_heard, is_only_heard, is_overtaken, is_placed,
   keeps_ranks,
 }
-
-pub type Body =
-  | traffic(PacketId, List<Detour>)
-  | notice(has_traffic: Bool)  // The sender has moved. `has_traffic` is as in a Lookup.
-  | bounce(NodeId, Address)    // Traffic for this node, sent to this address, was dropped.
-  // It has seen the recipient's card with this stamp, in a notice or in a lookup made at
-  // `asked_at`.
-  | confirmation(Tick, asked_at: Tick?)
-
-// Every packet carries its sender's card, so that it can be answered.
-pub data Packet { header: Header, sender: Card, body: Body }
-
-// A search for a node, which spreads along the tree. It has come `hops` links from the asker.
-pub data Lookup {
-  wanted: NodeId,
-  asker: Frozen<Card>,
-  asked_at: Tick,
-  hops: Size,
-  // The asker has lately had a packet for or from that node, and hasn't merely answered it.
-  has_traffic: Bool,
-}
-
-pub type Message = advert(Frozen<Advert>) | packet(Packet) | lookup(Lookup)
 
 pub type Action =
   | broadcast(Advert)
@@ -126,67 +107,6 @@ spec fn is_good_hop(tree: Tree, to: NodeId, header: Header) -> Bool {
     and limit < distance(own, header.destination)
 }
 
-// The same packet, with a lower limit.
-spec fn is_passed_on(sent: Packet, received: Packet) -> Bool {
-  sent.body == received.body
-    and sent.sender == received.sender
-    and sent.header.recipient == received.header.recipient
-    and sent.header.destination == received.header.destination
-    and sent.header.limit is some(limit)
-    and if received.header.limit is some(earlier) { limit < earlier }
-}
-
-// The same traffic, on one more detour, which it hasn't taken before.
-spec fn is_readdressed(sent: Packet, received: Packet) -> Bool {
-  sent.sender == received.sender
-    and sent.header.recipient == received.header.recipient
-    and received.body is :traffic(id, before)
-    and sent.body is :traffic(sent_id, after)
-    and sent_id == id
-    and after.last() is some(detour)
-    and after == before + [detour]
-    and is_new(detour, before)
-    and detour.from == received.header.destination
-    and detour.card.id == received.header.recipient
-    and detour.card.address == sent.header.destination
-}
-
-spec fn is_traffic(packet: Packet, id: PacketId, header: Header) -> Bool {
-  packet.body is :traffic(carried, _) and carried == id and packet.header == header
-}
-
-spec fn is_answer(body: Body) -> Bool { body is :confirmation(_, _) | :bounce(_, _) }
-
-spec fn is_answer_to(sent: Packet, asker: Card) -> Bool {
-  is_answer(sent.body)
-    and sent.header.recipient == asker.id
-    and sent.header.destination == asker.address
-}
-
-spec fn is_answer_to_lookup(sent: Packet, lookup: Lookup) -> Bool {
-  is_answer_to(sent, lookup.asker)
-    and sent.body == :confirmation(lookup.asker.since, lookup.asked_at)
-}
-
-// A packet goes on or is answered, but an answer is never answered. So every exchange ends.
-spec fn may_follow(sent: Packet, received: Packet) -> Bool {
-  is_passed_on(sent, received)
-    or is_readdressed(sent, received)
-    or (is_answer_to(sent, received.sender)
-      and not is_answer(received.body)
-      and is_true_answer(sent.body, received))
-}
-
-// Any answer to traffic is a bounce, which names the address that its sender used. The answer to a
-// notice can't pass for the answer to a lookup.
-spec fn is_true_answer(answer: Body, received: Packet) -> Bool {
-  if received.body is :traffic(_, taken) {
-    answer == :bounce(received.header.recipient, first_address(received.header, taken))
-  } else {
-    answer == :confirmation(received.sender.since, none)
-  }
-}
-
 // Only this packet is readdressed, and only to the address that the node holds for its recipient.
 // The node does nothing more than send it on, so it neither bounces it nor renews the recipient.
 spec fn readdresses_only(packet: Packet, before: Node, after: Node) -> Bool {
@@ -221,23 +141,6 @@ spec fn is_spread(tree: Tree, sent: Lookup, received: Lookup) -> Bool {
     and sent.hops == received.hops + 1
     and own.root == received.asker.address.root
     and distance(own, received.asker.address) == received.hops
-}
-
-// The node that confirms this card by this packet, if any.
-spec fn confirmer(card: Card, packet: Packet) -> NodeId? {
-  :confirmation(stamp, _) = packet.body else return none
-  if packet.header.recipient == card.id and stamp == card.since { packet.sender.id } else { none }
-}
-
-// Whether a message shows `me` that `other` has traffic with it.
-spec fn shows_traffic(message: Message, me: NodeId, other: NodeId) -> Bool {
-  match message {
-    :packet(packet) => packet.header.recipient == me
-      and packet.sender.id == other
-      and packet.body is :traffic(_, _) | :notice(true)
-    :lookup(lookup) => lookup.wanted == me and lookup.asker.id == other and lookup.has_traffic
-    :advert(_) => false
-  }
 }
 
 // If the card's owner is a correspondent, the node holds that card or one that's no older.
@@ -325,33 +228,6 @@ spec fn is_carried_out(
       }
     }
   }
-}
-
-// Between detours, a packet can't circle: whatever nodes believe, its first limit bounds its hops.
-pub proof fn hops_are_bounded(trail: [Packet], limit: Size) {
-  require trail.size > 0 and trail[0].header.limit == limit
-  require every at in 1..trail.size { is_passed_on(trail[at], trail[at - 1]) }
-  claim trail.size <= limit + 1
-
-  if trail.size > 1 and trail[1].header.limit is some(next) { hops_are_bounded(trail[1..], next) }
-}
-
-// Nor can it circle by detours, since it never takes one twice. However many it takes, it's still
-// the same packet, and knows the address that its sender used.
-pub proof fn detours_never_repeat(trail: [Packet], id: PacketId) {
-  require trail.size > 0 and trail[0].body == :traffic(id, [])
-  require every at in 1..trail.size {
-    is_passed_on(trail[at], trail[at - 1]) or is_readdressed(trail[at], trail[at - 1])
-  }
-
-  spec last = trail[trail.size - 1]
-  claim last.sender == trail[0].sender and last.header.recipient == trail[0].header.recipient
-  claim last.body is :traffic(last_id, taken)
-    and last_id == id
-    and first_address(last.header, taken) == trail[0].header.destination
-    and every at in 0..taken.size { is_new(taken[at], taken[..at]) }
-
-  if trail.size > 1 { detours_never_repeat(trail[..trail.size - 1], id) }
 }
 
 pub fn Node.new(id: NodeId, now: Tick) -> Node {

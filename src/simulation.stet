@@ -3,8 +3,9 @@
 import ./address { Address, NodeId }
 import ./contacts { Card, PacketId }
 import ./detours { Detour }
+import ./messages { Message }
 import ./network { Loss, Network, Transit }
-import ./node { Action, Message, Node }
+import ./node { Action, Node }
 import ./retries { Label, MessageId, Settings }
 import ./routing { Drop }
 import ./scenario { Event, Quality, Scenario, Step }
