@@ -16,6 +16,8 @@ import ./tree {
   keeps_ranks,
 }
 
+part node_terms
+
 pub type Action =
   | broadcast(Advert)
   | transmit(to: NodeId, Message, Label?)  // A first try, which has a label if it's held.
@@ -73,162 +75,6 @@ pub type Node {
 
   // Only time makes it forget a message that it has acted on, and not the loss of a neighbor.
   claim every method except [tick, receive_copy] { identical(@receipts, old @receipts) }
-
-// What a node may do, given its place in the tree.
-spec fn is_allowed(tree: Tree, action: Action) -> Bool {
-  own = tree.position.address
-  match action {
-    :broadcast(advert) => describes(advert, tree)
-    :transmit(to, :packet(sent), _) => is_good_hop(tree, to, sent.header)
-    :transmit(to, :lookup(_), _) => tree.neighbors.get(to) is some(neighbor)
-      and (tree.position.parent == to or neighbor.position.parent == tree.id)
-    :transmit(_, :advert(_), _) => false
-    :repeat(to, _, label) => tree.neighbors.has(to) and label.is_repeat
-    :deliver(_, header) => header.recipient == tree.id
-    :dropped(_, header, reason) => header.recipient != tree.id
-      and (reason is :stale) == (header.destination == own)
-      and (reason is :other_root) == (header.destination.root != own.root)
-      and every _, neighbor in tree.neighbors { not is_progress(tree, header, neighbor) }
-    :readdressed(_, detour) => detour.node == tree.id
-      and detour.card.address != detour.from
-      and detour.card.address.root == own.root
-    :moved(from, to) => to == own and from != to
-    :acknowledge(_, _) | :departed(_, _) | :gave_up(_) | :abandoned(_, _) | :learned(_) => true
-  }
-}
-
-// A packet goes to the neighbor that's nearest its destination, which is strictly nearer than this
-// node, and carries that neighbor's distance as its limit.
-spec fn is_good_hop(tree: Tree, to: NodeId, header: Header) -> Bool {
-  own = tree.position.address
-  header.limit is some(limit)
-    and is_nearest(tree.neighbors, header.destination, Hop { neighbor: to, distance: limit })
-    and own.root == header.destination.root
-    and limit < distance(own, header.destination)
-}
-
-// Only this packet is readdressed, and only to the address that the node holds for its recipient.
-// The node does nothing more than send it on, so it neither bounces it nor renews the recipient.
-spec fn readdresses_only(packet: Packet, before: Node, after: Node) -> Bool {
-  every at in before.outbox.size..after.outbox.size {
-    if after.outbox[at] is :readdressed(id, detour) {
-      at == before.outbox.size
-        and after.outbox.size <= at + 2
-        and is_traffic(packet, id, packet.header)
-        and detour.from == packet.header.destination
-        and packet.header.recipient != before.tree.id
-        and before.contacts.by_id.get(packet.header.recipient)?.card == detour.card
-        and identical(after.contacts, before.contacts)
-    }
-  }
-}
-
-// A packet only tells a node where its sender is. One that it bounces to itself has its own card.
-spec fn learns_only(sender: NodeId, before: Node, after: Node) -> Bool {
-  every id: NodeId {
-    id == sender
-      or id == before.tree.id
-      or after.contacts.by_id.get(id)?.card == before.contacts.by_id.get(id)?.card
-  }
-}
-
-spec fn is_spread(tree: Tree, sent: Lookup, received: Lookup) -> Bool {
-  own = tree.position.address
-  sent.wanted == received.wanted
-    and sent.asker == received.asker
-    and sent.asked_at == received.asked_at
-    and sent.has_traffic == received.has_traffic
-    and sent.hops == received.hops + 1
-    and own.root == received.asker.address.root
-    and distance(own, received.asker.address) == received.hops
-}
-
-// If the card's owner is a correspondent, the node holds that card or one that's no older.
-spec fn is_up_to_date(node: Node, card: Card) -> Bool {
-  if node.contacts.by_id.get(card.id) is some(contact) {
-    contact.card is some(held) and not is_older(held, card)
-  }
-}
-
-// What `receive` claims about a packet and the node's correspondents.
-spec fn is_noted(before: Node, after: Node, packet: Packet, now: Tick) -> Bool {
-  contacts = after.contacts.by_id
-  every id: NodeId {
-    contacts.has(id)
-      == (before.contacts.by_id.has(id) or shows_traffic(:packet(packet), after.tree.id, id))
-  }
-    and if packet.header.recipient == after.tree.id {
-      is_up_to_date(after, packet.sender) and match packet.body {
-        :traffic(_, _) => is_renewed(contacts, packet.sender.id, now)
-        :bounce(id, address) => if packet.sender.id != id and contacts.get(id) is some(contact) {
-          if contact.card?.address == address { contact.doubted_since is not none }
-        }
-        :notice(_) | :confirmation(_, _) => true
-      }
-    }
-}
-
-// Each notice that was owed to another node still is, unless that node is `settled`.
-spec fn still_owes(before: Node, after: Node, settled: NodeId?) -> Bool {
-  every id, earlier in before.contacts.by_id {
-    if earlier.is_owed_notice and id != before.tree.id and settled != id {
-      after.contacts.by_id.get(id) is some(later) and later.is_owed_notice
-    }
-  }
-}
-
-// The card's owner, if the card shows that it has moved or restarted since the one that's held, or
-// comes in answer to a lookup that was made on or after the tick when the doubt began.
-spec fn cleared_by(node: Node, card: Card, asked_at: Tick?) -> NodeId? {
-  contact = try node.contacts.by_id.get(card.id)
-  has_moved = contact.card is some(held) and is_older(held, card)
-  is_fresh = asked_at is some(asked) and contact.doubted_since is some(began) and asked >= began
-  if has_moved or is_fresh { card.id } else { none }
-}
-
-spec fn cleared_by_packet(node: Node, packet: Packet) -> NodeId? {
-  asked_at: Tick? = if packet.body is :confirmation(_, tick) { tick } else { none }
-  if packet.header.recipient == node.tree.id {
-    cleared_by(node, packet.sender, asked_at)
-  } else {
-    none
-  }
-}
-
-// Each doubt about another node still stands, from the same tick, unless that node is `cleared`.
-spec fn still_doubts(before: Node, after: Node, cleared: NodeId?) -> Bool {
-  every id, earlier in before.contacts.by_id {
-    if earlier.doubted_since is not none and id != before.tree.id and cleared != id {
-      after.contacts.by_id.get(id) is some(later) and later.doubted_since == earlier.doubted_since
-    }
-  }
-}
-
-// The action at `at` does what routing decides, so a node can't keep the rules by doing nothing.
-spec fn is_carried_out(
-  tree: Tree,
-  contacts: Contacts,
-  packet: Packet,
-  outbox: [Action],
-  at: Int,
-) -> Bool {
-  match decide(tree, packet.header) {
-    :forward(hop) => outbox.get(at) is some(:transmit(to, :packet(sent), _))
-      and to == hop.neighbor
-      and is_passed_on(sent, packet)
-    :accept => if packet.body is :traffic(id, _) { outbox.get(at) == :deliver(id, packet.header) }
-    :drop(reason) => if packet.body is :traffic(id, taken) {
-      match find_detour(tree, contacts, packet.header, taken) {
-        none => outbox.get(at) == :dropped(id, packet.header, reason)
-        some(detour) => outbox.get(at) == :readdressed(id, detour)
-          and outbox.get(at + 1) is some(:transmit(_, :packet(sent), _))
-          and is_readdressed(sent, packet)
-          and sent.body is :traffic(_, after)
-          and after.last() == detour
-      }
-    }
-  }
-}
 
 pub fn Node.new(id: NodeId, now: Tick) -> Node {
   // It never acts on a repeat that it could have handled before it restarted.
