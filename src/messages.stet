@@ -58,40 +58,41 @@ pub spec fn is_traffic(packet: Packet, id: PacketId, header: Header) -> Bool {
   packet.body is :traffic(carried, _) and carried == id and packet.header == header
 }
 
-pub spec fn is_answer(body: Body) -> Bool { body is :confirmation(_, _) | :bounce(_, _) }
+spec fn is_answer(body: Body) -> Bool { body is :confirmation(_, _) | :bounce(_, _) }
 
-pub spec fn is_answer_to(sent: Packet, asker: Card) -> Bool {
-  is_answer(sent.body)
-    and sent.header.recipient == asker.id
-    and sent.header.destination == asker.address
+spec fn is_addressed_to(sent: Packet, card: Card) -> Bool {
+  sent.header.recipient == card.id and sent.header.destination == card.address
 }
 
-pub spec fn is_answer_to_lookup(sent: Packet, lookup: Lookup) -> Bool {
-  is_answer_to(sent, lookup.asker)
-    and sent.body == :confirmation(lookup.asker.since, lookup.asked_at)
+// An answer is never answered, so every exchange ends. Any answer to traffic is a bounce, which
+// names the address that its sender used. The answer to a notice can't pass for a lookup's.
+pub spec fn is_answer_to_packet(sent: Packet, received: Packet) -> Bool {
+  is_addressed_to(sent, received.sender)
+    and not is_answer(received.body)
+    and if received.body is :traffic(_, taken) {
+      sent.body == :bounce(received.header.recipient, first_address(received.header, taken))
+    } else {
+      sent.body == :confirmation(received.sender.since, none)
+    }
 }
 
-// A packet goes on or is answered, but an answer is never answered. So every exchange ends.
-pub spec fn may_follow(sent: Packet, received: Packet) -> Bool {
-  is_passed_on(sent, received)
-    or is_readdressed(sent, received)
-    or (is_answer_to(sent, received.sender)
-      and not is_answer(received.body)
-      and is_true_answer(sent.body, received))
-}
-
-// Any answer to traffic is a bounce, which names the address that its sender used. The answer to a
-// notice can't pass for the answer to a lookup.
-pub spec fn is_true_answer(answer: Body, received: Packet) -> Bool {
-  if received.body is :traffic(_, taken) {
-    answer == :bounce(received.header.recipient, first_address(received.header, taken))
-  } else {
-    answer == :confirmation(received.sender.since, none)
+// Whether the node `me` may send this packet for a message that it has received. A packet goes on
+// or is answered, and a lookup is only answered by the node that it's looking for.
+pub spec fn may_follow(sent: Packet, message: Message, me: NodeId) -> Bool {
+  match message {
+    :packet(received) => is_passed_on(sent, received)
+      or is_readdressed(sent, received)
+      or is_answer_to_packet(sent, received)
+    :lookup(lookup) => lookup.wanted == me
+      and is_addressed_to(sent, lookup.asker)
+      and sent.body == :confirmation(lookup.asker.since, lookup.asked_at)
+    :advert(_) => false
   }
 }
 
-// The node that confirms this card by this packet, if any.
-pub spec fn confirmer(card: Card, packet: Packet) -> NodeId? {
+// The node that confirms this card by this message, if any.
+pub spec fn confirmer(card: Card, message: Message) -> NodeId? {
+  :packet(packet) = message else return none
   :confirmation(stamp, _) = packet.body else return none
   if packet.header.recipient == card.id and stamp == card.since { packet.sender.id } else { none }
 }

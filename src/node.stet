@@ -4,8 +4,8 @@ import ./address { Address, NodeId, distance }
 import ./contacts { Card, Contacts, PacketId, is_older, is_recent, is_renewed, keeps_cards }
 import ./detours { Detour, find_detour, first_address }
 import ./messages {
-  Body, Lookup, Message, Packet, confirmer, is_answer, is_answer_to, is_answer_to_lookup,
-  is_passed_on, is_readdressed, is_traffic, is_true_answer, may_follow, shows_traffic,
+  Body, Lookup, Message, Packet, confirmer, is_answer_to_packet, is_passed_on, is_readdressed,
+  is_traffic, may_follow, shows_traffic,
 }
 import ./receipts { Receipts, Verdict, is_barred, still_bars }
 import ./retries { Label, MessageId, Retries, Settings }
@@ -113,91 +113,25 @@ pub fn Node.send(edit self, recipient: NodeId, packet: PacketId, now: Tick) {
   @contacts.queue(recipient, packet, now)
 }
 
+// Acts on a message from a neighbor. Each claim is one rule, which node_terms.stet spells out.
 pub fn Node.receive(edit self, neighbor: NodeId, take message: Message, now: Tick) {
-  // A message leads to one packet at most, which is the same one sent on, or else its answer.
-  claim every at in (old @outbox).size..@outbox.size {
-    if @outbox[at] is :transmit(_, :packet(sent), _) {
-      at == @outbox.size - 1 and match old message {
-        :packet(received) => may_follow(sent, received)
-        :lookup(lookup) => lookup.wanted == @tree.id and is_answer_to_lookup(sent, lookup)
-        :advert(_) => false
-      }
-    }
-  }
+  spec given = old message
 
-  claim if old message is :packet(packet) {
+  // What the node does about the message.
+  claim if given is :packet(packet) {
     is_carried_out(@tree, old @contacts, packet, @outbox, (old @outbox).size)
   }
 
-  claim if old message is :packet(packet) {
-    readdresses_only(packet, old self, self)
-  } else {
-    every at in (old @outbox).size..@outbox.size { @outbox[at] is not :readdressed(_, _) }
-  }
+  claim sends_one_packet_at_most(given, old self, self)
+  claim readdresses_only(given, old self, self)
+  claim delivers_or_drops_only(given, old self, self)
+  claim spreads_only(given, neighbor, old self, self)
 
-  // Only the packet that came is delivered or dropped, just once, and under its own header.
-  claim every at in (old @outbox).size..@outbox.size {
-    if @outbox[at] is :deliver(id, header) | :dropped(id, header, _) {
-      at == (old @outbox).size and old message is :packet(packet) and is_traffic(packet, id, header)
-    }
-  }
-
-  // A lookup can't circle either. Its count of hops rises, and it's only passed on by a node that's
-  // just that far from the asker.
-  claim every at in (old @outbox).size..@outbox.size {
-    if @outbox[at] is :transmit(to, :lookup(sent), _) {
-      old message is :lookup(received) and to != neighbor and is_spread(@tree, sent, received)
-    }
-  }
-
-  // An advert is believed unless it was overtaken, and no other message changes the tree.
-  claim match old message {
-    :advert(advert) if is_overtaken(advert, neighbor, old @tree) =>
-      is_only_heard(neighbor, old @tree, @tree, now)
-    :advert(advert) => has_heard(@tree, neighbor, advert)
-    :packet(_) | :lookup(_) => identical(@tree, old @tree)
-  }
-
-  // Only traffic of its own gives a node a new correspondent. Passing messages on never does.
-  claim every id: NodeId {
-    @contacts.by_id.has(id)
-      == ((old @contacts.by_id).has(id) or shows_traffic(old message, @tree.id, id))
-  }
-
-  // The sender of a delivered packet is remembered for the full time, so it's told of any move.
-  claim if old message is :packet(packet) and packet.header.recipient == @tree.id {
-    if packet.body is :traffic(_, _) { is_renewed(@contacts.by_id, packet.sender.id, now) }
-  }
-
-  // A correspondent's notice or lookup is never confirmed and then ignored.
-  claim match old message {
-    :packet(packet) => if packet.header.recipient == @tree.id { is_up_to_date(self, packet.sender) }
-    :lookup(lookup) => if lookup.wanted == @tree.id { is_up_to_date(self, lookup.asker) }
-    :advert(_) => true
-  }
-
-  // When another node bounces a correspondent's packet, that address is no longer trusted.
-  claim if old message is :packet(packet) and packet.body is :bounce(id, address) {
-    if packet.header.recipient == @tree.id and packet.sender.id != id {
-      if @contacts.by_id.get(id) is some(contact) and contact.card?.address == address {
-        contact.doubted_since is not none
-      }
-    }
-  }
-
-  // Only word of a move or a restart ends a doubt, or else the answer to a fresh lookup.
-  claim still_doubts(old self, self, match old message {
-    :packet(packet) => cleared_by_packet(old self, packet)
-    :lookup(lookup) => cleared_by(old self, lookup.asker, none)
-    :advert(_) => none
-  })
-
-  // A notice to another node stays owed until that node confirms this one's current stamp.
-  claim still_owes(
-    old self,
-    self,
-    if old message is :packet(packet) { confirmer(@card, packet) } else { none },
-  )
+  // What it remembers.
+  claim believes_only_adverts(given, neighbor, old @tree, @tree, now)
+  claim is_noted(given, old self, self, now)
+  claim still_doubts(old self, self, cleared_by_message(old self, given))
+  claim still_owes(old self, self, confirmer(@card, given))
 
   match take message {
     :advert(advert) => @tree.hear(neighbor, advert, now)
@@ -352,58 +286,40 @@ fn Node.depart(edit self, packet: PacketId, card: Card, now: Tick) {
 // Handles a packet, and then the one that it leads to, if any: its answer, or itself readdressed.
 fn Node.route(edit self, take packet: Packet, now: Tick) {
   spec given = old packet
-
-  claim every at in (old @outbox).size..@outbox.size {
-    if @outbox[at] is :transmit(_, :packet(sent), _) {
-      at == @outbox.size - 1 and may_follow(sent, given)
-    }
-  }
-
-  claim every at in (old @outbox).size..@outbox.size {
-    if @outbox[at] is :deliver(id, header) | :dropped(id, header, _) {
-      at == (old @outbox).size and is_traffic(given, id, header)
-    }
-  }
-
+  spec message = Message.packet(given)
   claim is_carried_out(@tree, old @contacts, given, @outbox, (old @outbox).size)
-  claim readdresses_only(given, old self, self)
+  claim sends_one_packet_at_most(message, old self, self)
+  claim readdresses_only(message, old self, self)
+  claim delivers_or_drops_only(message, old self, self)
   claim learns_only(given.sender.id, old self, self)
-  claim still_owes(old self, self, confirmer(@card, given))
-  claim still_doubts(old self, self, cleared_by_packet(old self, given))
-  claim is_noted(old self, self, given, now)
+  claim is_noted(message, old self, self, now)
+  claim still_doubts(old self, self, cleared_by_message(old self, message))
+  claim still_owes(old self, self, confirmer(@card, message))
 
   next = @handle(packet, now) else return
   spec between = self
-  prove cleared_by_packet(between, next) is none or next.sender.id == @tree.id
+  prove cleared_by_message(between, :packet(next)) is none or next.sender.id == @tree.id
   _ = @handle(next, now)
   prove still_doubts(between, self, none)
 }
 
 fn Node.handle(edit self, take packet: Packet, now: Tick) -> Packet? {
   spec given = old packet
+  spec message = Message.packet(given)
+  spec start = (old @outbox).size
 
-  // A packet only goes to a neighbor that's strictly nearer, and carries that distance as its new
-  // limit. So the limit falls at every hop.
-  claim every at in (old @outbox).size..@outbox.size {
-    if @outbox[at] is :transmit(to, :packet(sent), _) {
-      @tree.neighbors.get(to) is some(neighbor)
-        and is_progress(@tree, given.header, neighbor)
-        and sent.header.limit == distance(neighbor.position.address, given.header.destination)
-        and sent.header.destination == given.header.destination
-        and sent.header.recipient == given.header.recipient
-    }
+  // It only sends this packet, with a lower limit. `is_good_hop` says where that may go.
+  claim every at in start..@outbox.size {
+    if @outbox[at] is :transmit(_, :packet(sent), _) { is_passed_on(sent, given) }
   }
 
-  // It does go on, to the neighbor that routing chose, and traffic for this node is delivered.
-  claim if decide(old @tree, given.header) is :forward(hop) {
-    @outbox.size == (old @outbox).size + 1
-      and @outbox[@outbox.size - 1] is :transmit(to, :packet(sent), _)
-      and to == hop.neighbor
-      and sent.body == given.body
-  }
-
-  claim if given.header.recipient == @tree.id and given.body is :traffic(id, _) {
-    @outbox.size > (old @outbox).size and @outbox[(old @outbox).size] == :deliver(id, given.header)
+  // All that routing decides is done here, unless the packet can go no farther.
+  claim match decide(@tree, given.header) {
+    :forward(_) =>
+      @outbox.size == start + 1 and is_carried_out(@tree, old @contacts, given, @outbox, start)
+    :accept => is_carried_out(@tree, old @contacts, given, @outbox, start)
+      and if given.body is :traffic(_, _) { result is none }
+    :drop(_) => true
   }
 
   // It returns a packet that can go on, or an answer. Neither calls for another.
@@ -411,19 +327,16 @@ fn Node.handle(edit self, take packet: Packet, now: Tick) -> Packet? {
     if next.body is :traffic(_, _) {
       is_readdressed(next, given) and decide(@tree, next.header) is :forward(_)
     } else {
-      next.sender == @card
-        and is_answer_to(next, given.sender)
-        and not is_answer(given.body)
-        and is_true_answer(next.body, given)
+      next.sender == @card and is_answer_to_packet(next, given)
     }
   }
 
-  claim readdresses_only(given, old self, self)
+  claim readdresses_only(message, old self, self)
+  claim delivers_or_drops_only(message, old self, self)
   claim learns_only(given.sender.id, old self, self)
-  claim still_owes(old self, self, confirmer(@card, given))
-  claim still_doubts(old self, self, cleared_by_packet(old self, given))
-  claim is_noted(old self, self, given, now)
-  claim if given.header.recipient == @tree.id and given.body is :traffic(_, _) { result is none }
+  claim is_noted(message, old self, self, now)
+  claim still_doubts(old self, self, cleared_by_message(old self, message))
+  claim still_owes(old self, self, confirmer(@card, message))
 
   match decide(@tree, packet.header) {
     :accept => @accept(packet, now)
@@ -449,10 +362,11 @@ fn Node.handle(edit self, take packet: Packet, now: Tick) -> Packet? {
 
 fn Node.accept(edit self, packet: Packet, now: Tick) -> Packet? {
   proved require packet.header.recipient == @tree.id
+  spec message = Message.packet(packet)
   claim learns_only(packet.sender.id, old self, self)
-  claim still_owes(old self, self, confirmer(@card, packet))
-  claim still_doubts(old self, self, cleared_by_packet(old self, packet))
-  claim is_noted(old self, self, packet, now)
+  claim is_noted(message, old self, self, now)
+  claim still_doubts(old self, self, cleared_by_message(old self, message))
+  claim still_owes(old self, self, confirmer(@card, message))
 
   sender = packet.sender
   match packet.body {
@@ -491,30 +405,13 @@ fn Node.confirm(edit self, card: Card, has_traffic: Bool, asked_at: Tick?, now: 
 }
 
 fn Node.receive_lookup(edit self, neighbor: NodeId, lookup: Lookup, now: Tick) {
-  // The only packet that a lookup leads to is one answer, from the node that it's looking for.
-  claim every at in (old @outbox).size..@outbox.size {
-    if @outbox[at] is :transmit(_, :packet(sent), _) {
-      at == @outbox.size - 1 and lookup.wanted == @tree.id and is_answer_to_lookup(sent, lookup)
-    }
-  }
-
-  claim every at in (old @outbox).size..@outbox.size {
-    if @outbox[at] is :transmit(to, :lookup(sent), _) {
-      to != neighbor and is_spread(@tree, sent, lookup)
-    }
-  }
-
-  claim every at in (old @outbox).size..@outbox.size {
-    @outbox[at] is not :deliver(_, _) | :dropped(_, _, _)
-  }
-
+  spec message = Message.lookup(lookup)
+  claim sends_one_packet_at_most(message, old self, self)
+  claim delivers_or_drops_only(message, old self, self)
+  claim spreads_only(message, neighbor, old self, self)
+  claim is_noted(message, old self, self, now)
+  claim still_doubts(old self, self, cleared_by_message(old self, message))
   claim still_owes(old self, self, none)
-  claim still_doubts(old self, self, cleared_by(old self, lookup.asker, none))
-  claim if lookup.wanted == @tree.id { is_up_to_date(self, lookup.asker) }
-  claim every id: NodeId {
-    @contacts.by_id.has(id)
-      == ((old @contacts.by_id).has(id) or shows_traffic(:lookup(lookup), @tree.id, id))
-  }
 
   if lookup.wanted == @tree.id {
     answer = @confirm(lookup.asker, lookup.has_traffic, lookup.asked_at, now)
