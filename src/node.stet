@@ -1,5 +1,5 @@
 // The rules that each node follows. A node sees only its own state and the messages that reach it,
-// and leaves what it wants done in its outbox.
+// and leaves what it wants done in its outbox. It's driven by `send`, `receive` and `tick`.
 import ./address { Address, NodeId, distance }
 import ./contacts { Card, Contacts, PacketId, is_older, is_recent, is_renewed, keeps_cards }
 import ./detours { Detour, find_detour, first_address }
@@ -66,7 +66,7 @@ pub type Node {
   }
 
   // A node only readdresses a packet that it has received, and never one as it leaves its queue.
-  claim every method except [receive, receive_copy, route, handle] {
+  claim every method except [receive, receive_copy, route_and_follow_up, route_once] {
     every at in (old @outbox).size..@outbox.size { @outbox[at] is not :readdressed(_, _) }
   }
 
@@ -135,7 +135,7 @@ pub fn Node.receive(edit self, neighbor: NodeId, take message: Message, now: Tic
 
   match take message {
     :advert(advert) => @tree.hear(neighbor, advert, now)
-    :packet(packet) => @route(packet, now)
+    :packet(packet) => @route_and_follow_up(packet, now)
     :lookup(lookup) => @receive_lookup(neighbor, lookup, now)
   }
 }
@@ -227,7 +227,8 @@ pub fn Node.tick(edit self, now: Tick) {
         @outbox.push(:gave_up(waiting.packet))
       }
       :give_up(packet) => @outbox.push(:gave_up(packet))
-      :notify(card) => @route(@packet_for(card, :notice(@contacts.has_traffic_with(card.id))), now)
+      :notify(card) =>
+        @route_and_follow_up(@packet_for(card, :notice(@contacts.has_traffic_with(card.id))), now)
       :look_up(wanted) => @spread(@lookup_for(wanted, now), none, now)
     }
   }
@@ -280,11 +281,11 @@ fn Node.depart(edit self, packet: PacketId, card: Card, now: Tick) {
   claim still_owes(old self, self, none)
 
   @outbox.push(:departed(packet, distance(@tree.position.address, card.address)))
-  @route(@packet_for(card, :traffic(packet, [])), now)
+  @route_and_follow_up(@packet_for(card, :traffic(packet, [])), now)
 }
 
-// Handles a packet, and then the one that it leads to, if any: its answer, or itself readdressed.
-fn Node.route(edit self, take packet: Packet, now: Tick) {
+// Routes a packet, and then the one that it leads to, if any: its answer, or itself readdressed.
+fn Node.route_and_follow_up(edit self, take packet: Packet, now: Tick) {
   spec given = old packet
   spec message = Message.packet(given)
   claim is_carried_out(@tree, old @contacts, given, @outbox, (old @outbox).size)
@@ -296,14 +297,18 @@ fn Node.route(edit self, take packet: Packet, now: Tick) {
   claim still_doubts(old self, self, cleared_by_message(old self, message))
   claim still_owes(old self, self, confirmer(@card, message))
 
-  next = @handle(packet, now) else return
+  next = @route_once(packet, now) else return
+
+  // These steps show that the second packet ends no doubt: either it's for another node, or this
+  // node wrote it. The prover takes ten times as long to find that for itself.
   spec between = self
   prove cleared_by_message(between, :packet(next)) is none or next.sender.id == @tree.id
-  _ = @handle(next, now)
+  _ = @route_once(next, now)
   prove still_doubts(between, self, none)
 }
 
-fn Node.handle(edit self, take packet: Packet, now: Tick) -> Packet? {
+// Accepts, forwards or drops one packet. Returns the packet that it leads to, without routing that.
+fn Node.route_once(edit self, take packet: Packet, now: Tick) -> Packet? {
   spec given = old packet
   spec message = Message.packet(given)
   spec start = (old @outbox).size
@@ -360,6 +365,7 @@ fn Node.handle(edit self, take packet: Packet, now: Tick) -> Packet? {
   }
 }
 
+// Acts on a packet that's meant for this node, and returns its answer, if it needs one.
 fn Node.accept(edit self, packet: Packet, now: Tick) -> Packet? {
   proved require packet.header.recipient == @tree.id
   spec message = Message.packet(packet)
@@ -415,7 +421,7 @@ fn Node.receive_lookup(edit self, neighbor: NodeId, lookup: Lookup, now: Tick) {
 
   if lookup.wanted == @tree.id {
     answer = @confirm(lookup.asker, lookup.has_traffic, lookup.asked_at, now)
-    @route(answer, now)
+    @route_and_follow_up(answer, now)
     return
   }
 
@@ -428,6 +434,7 @@ fn Node.receive_lookup(edit self, neighbor: NodeId, lookup: Lookup, now: Tick) {
   }
 }
 
+// Sends a lookup on every tree link but the one that it came by.
 fn Node.spread(edit self, lookup: Lookup, came_from: NodeId?, now: Tick) {
   claim identical(@contacts, old @contacts) and identical(@tree, old @tree)
   claim every at in (old @outbox).size..@outbox.size {
@@ -444,6 +451,8 @@ fn Node.spread(edit self, lookup: Lookup, came_from: NodeId?, now: Tick) {
   }
 }
 
+// Holds a message if its link has retries, and returns the action that sends it. This isn't a
+// method, since `spread` calls it while looping over the neighbors, which a method could change.
 inline fn first_try(
   edit retries: Retries<Message>,
   tree: Tree,
