@@ -17,6 +17,8 @@ pub type PacketId = distinct Int
 // A node can start and move in one tick, so `moves`, its count since it started, breaks a tie.
 pub data Card { id: NodeId, address: Address, since: Tick, moves: Size = 0 }
 
+fn Card.is_later_than(self, other: Card) -> Bool { (@since, @moves) > (other.since, other.moves) }
+
 pub spec fn is_older(card: Card, other: Card) -> Bool {
   card.since < other.since or (card.since == other.since and card.moves < other.moves)
 }
@@ -117,8 +119,9 @@ pub fn Contacts.put_back(edit self, recipient: NodeId, waiting: Waiting, now: Ti
   true
 }
 
-// Records where a correspondent is, and returns whether that's news.
-pub fn Contacts.learn(edit self, card: Card) -> Bool {
+// Records where a correspondent is, and returns whether that's news. This is also the one place
+// where a doubt ends. If the card came in the answer to a lookup, `asked_at` is when we made that.
+pub fn Contacts.learn(edit self, card: Card, asked_at: Tick? = none) -> Bool {
   // A late card never replaces a newer one, and any other is believed.
   claim if (old @by_id).get(card.id) is some(before) {
     is_late = before.card is some(held) and is_older(card, held)
@@ -126,17 +129,21 @@ pub fn Contacts.learn(edit self, card: Card) -> Bool {
   }
 
   edit contact = @by_id.get(card.id) else return false
-  if contact.card is some(held) {
-    if (card.since, card.moves) < (held.since, held.moves) { return false }
-
-    // The same card again shows nothing, since it may have been sent before its owner left.
-    if (card.since, card.moves) > (held.since, held.moves) { contact.doubted_since = none }
-  }
+  if contact.is_doubt_ended_by(card, asked_at) { contact.doubted_since = none }
+  if contact.card is some(held) and held.is_later_than(card) { return false }
 
   is_news = contact.card?.address != card.address
   contact.card = card
   if is_news { contact.retry = none }  // A notice that went to the old address can go again.
   is_news
+}
+
+// It takes word that the owner has moved or restarted, or the answer to a lookup made since the
+// doubt began. The same card again shows nothing, since it may have been sent before its owner
+// left.
+fn Contact.is_doubt_ended_by(self, card: Card, asked_at: Tick?) -> Bool {
+  began = @doubted_since else return false
+  (@card is some(held) and card.is_later_than(held)) or (asked_at is some(asked) and asked >= began)
 }
 
 // Stops using an address from which a packet has bounced.
@@ -145,12 +152,6 @@ pub fn Contacts.doubt(edit self, id: NodeId, address: Address, now: Tick) {
   if contact.card?.address == address and contact.doubted_since is none {
     contact.doubted_since = now
   }
-}
-
-// The correspondent has answered a lookup that we made at `asked_at`.
-pub fn Contacts.note_answer(edit self, id: NodeId, asked_at: Tick) {
-  edit contact = @by_id.get(id) else return
-  if contact.doubted_since is some(began) and asked_at >= began { contact.doubted_since = none }
 }
 
 pub fn Contacts.is_in_doubt(self, id: NodeId) -> Bool {
@@ -167,7 +168,7 @@ pub fn Contacts.owe_notices(edit self) {
 }
 
 // The correspondent has confirmed our current address.
-pub fn Contacts.confirm(edit self, id: NodeId) {
+pub fn Contacts.settle_notice(edit self, id: NodeId) {
   edit contact = @by_id.get(id) else return
   contact.is_owed_notice = false
 }

@@ -20,7 +20,7 @@ test "a packet waits for a lookup, and leaves once" {
   contacts.queue(friend, packet, 0)
   expect contacts.tick(root, 0) == [:look_up(friend)]
   expect contacts.learn(card(1))
-  contacts.confirm(friend)
+  contacts.settle_notice(friend)
   expect contacts.tick(root, 1) == [:send(queued_at(0), card(1))]
   expect contacts.tick(root, 50) == []
 }
@@ -73,8 +73,7 @@ test "a bounce only casts doubt on the address that it names" {
   contacts.doubt(friend, card(1).address, 1)
   contacts.queue(friend, packet, 1)
   expect contacts.tick(root, 1) == [:look_up(friend)]
-  contacts.note_answer(friend, 1)
-  expect not contacts.learn(card(1))
+  expect not contacts.learn(card(1), asked_at: 1)
   expect contacts.tick(root, 2) == [:send(queued_at(1), card(1))]
 }
 
@@ -97,8 +96,16 @@ test "only a lookup made since the first bounce can end a doubt" {
   var contacts = doubting_since(5)
   contacts.doubt(friend, card(1).address, 9)
   asked_at: Tick = each(4, 5, 6)
-  contacts.note_answer(friend, asked_at)
+  _ = contacts.learn(card(1), asked_at)
   expect contacts.is_in_doubt(friend) == (asked_at == 4)
+}
+
+test "the answer to a fresh lookup ends a doubt, even if its card is late" {
+  var contacts = knowing_friend()
+  expect contacts.learn(card(2, since: 3))
+  contacts.doubt(friend, card(2).address, 5)
+  expect not contacts.learn(card(1), asked_at: 5)
+  expect contacts.usable_card(friend, root) == card(2, since: 3)
 }
 
 test "a notice is repeated as a lookup until it's confirmed" {
@@ -107,7 +114,7 @@ test "a notice is repeated as a lookup until it's confirmed" {
   expect contacts.tick(root, 0) == [:notify(card(1))]
   expect contacts.tick(root, 19) == []
   expect contacts.tick(root, 20) == [:look_up(friend)]
-  contacts.confirm(friend)
+  contacts.settle_notice(friend)
   expect contacts.tick(root, 60) == []
 }
 

@@ -10,9 +10,9 @@ pub type Body =
   | traffic(PacketId, List<Detour>)
   | notice(has_traffic: Bool)  // The sender has moved. `has_traffic` is as in a Lookup.
   | bounce(NodeId, Address)    // Traffic for this node, sent to this address, was dropped.
-  // It has seen the recipient's card with this stamp, in a notice or in a lookup made at
-  // `asked_at`.
-  | confirmation(Tick, asked_at: Tick?)
+  // The answers to a notice and to a lookup. Each gives the `since` of the card that came in it.
+  | confirmation(stamp: Tick)
+  | lookup_answer(stamp: Tick, asked_at: Tick)
 
 // Every packet carries its sender's card, so that it can be answered.
 pub data Packet { header: Header, sender: Card, body: Body }
@@ -58,21 +58,23 @@ pub spec fn is_traffic(packet: Packet, id: PacketId, header: Header) -> Bool {
   packet.body is :traffic(carried, _) and carried == id and packet.header == header
 }
 
-spec fn is_answer(body: Body) -> Bool { body is :confirmation(_, _) | :bounce(_, _) }
+spec fn is_answer(body: Body) -> Bool {
+  body is :confirmation(_) | :lookup_answer(_, _) | :bounce(_, _)
+}
 
 spec fn is_addressed_to(sent: Packet, card: Card) -> Bool {
   sent.header.recipient == card.id and sent.header.destination == card.address
 }
 
 // An answer is never answered, so every exchange ends. Any answer to traffic is a bounce, which
-// names the address that its sender used. The answer to a notice can't pass for a lookup's.
+// names the address that its sender used.
 pub spec fn is_answer_to_packet(sent: Packet, received: Packet) -> Bool {
   is_addressed_to(sent, received.sender)
     and not is_answer(received.body)
     and if received.body is :traffic(_, taken) {
       sent.body == :bounce(received.header.recipient, first_address(received.header, taken))
     } else {
-      sent.body == :confirmation(received.sender.since, none)
+      sent.body == :confirmation(received.sender.since)
     }
 }
 
@@ -85,7 +87,7 @@ pub spec fn may_follow(sent: Packet, message: Message, me: NodeId) -> Bool {
       or is_answer_to_packet(sent, received)
     :lookup(lookup) => lookup.wanted == me
       and is_addressed_to(sent, lookup.asker)
-      and sent.body == :confirmation(lookup.asker.since, lookup.asked_at)
+      and sent.body == :lookup_answer(lookup.asker.since, lookup.asked_at)
     :advert(_) => false
   }
 }
@@ -93,8 +95,9 @@ pub spec fn may_follow(sent: Packet, message: Message, me: NodeId) -> Bool {
 // The node that confirms this card by this message, if any.
 pub spec fn confirmer(card: Card, message: Message) -> NodeId? {
   :packet(packet) = message else return none
-  :confirmation(stamp, _) = packet.body else return none
-  if packet.header.recipient == card.id and stamp == card.since { packet.sender.id } else { none }
+  is_confirmed =
+    packet.body is :confirmation(stamp) | :lookup_answer(stamp, _) and stamp == card.since
+  if packet.header.recipient == card.id and is_confirmed { packet.sender.id } else { none }
 }
 
 // Whether a message shows `me` that `other` has traffic with it.

@@ -380,34 +380,35 @@ fn Node.accept(edit self, packet: Packet, now: Tick) -> Packet? {
       @contacts.keep(sender.id, now)
       @outbox.push(:deliver(id, packet.header))
     }
-    :notice(has_traffic) => return @confirm(sender, has_traffic, none, now)
-    :confirmation(stamp, asked_at) => {
-      if stamp == @card.since { @contacts.confirm(sender.id) }
-      if asked_at is some(tick) { @contacts.note_answer(sender.id, tick) }
+    :notice(has_traffic) => {
+      @note_asker(sender, has_traffic, now)
+      return @packet_for(sender, :confirmation(sender.since))
+    }
+    :confirmation(stamp) | :lookup_answer(stamp, _) => if stamp == @card.since {
+      @contacts.settle_notice(sender.id)
     }
     :bounce(recipient, address) => @contacts.doubt(recipient, address, now)
   }
 
-  @learn(sender)
+  @learn(sender, if packet.body is :lookup_answer(_, asked_at) { asked_at } else { none })
   none
 }
 
-fn Node.learn(edit self, card: Card) {
-  claim still_doubts(old self, self, cleared_by(old self, card, none))
+fn Node.learn(edit self, card: Card, asked_at: Tick?) {
+  claim still_doubts(old self, self, cleared_by(old self, card, asked_at))
 
-  if @contacts.learn(card) { @outbox.push(:learned(card)) }
+  if @contacts.learn(card, asked_at) { @outbox.push(:learned(card)) }
 }
 
-// Takes note of a card, and returns the answer, which carries our own.
-fn Node.confirm(edit self, card: Card, has_traffic: Bool, asked_at: Tick?, now: Tick) -> Packet {
+// Takes note of the card in a notice or a lookup that this node is about to answer.
+fn Node.note_asker(edit self, card: Card, has_traffic: Bool, now: Tick) {
   claim still_owes(old self, self, none)
   claim still_doubts(old self, self, cleared_by(old self, card, none))
   claim is_up_to_date(self, card)
 
   // If notices alone made correspondents, two nodes that kept moving would never forget each other.
   if has_traffic { @contacts.introduce(card.id, now) }
-  @learn(card)
-  @packet_for(card, :confirmation(card.since, asked_at))
+  @learn(card, none)
 }
 
 fn Node.receive_lookup(edit self, neighbor: NodeId, lookup: Lookup, now: Tick) {
@@ -420,7 +421,8 @@ fn Node.receive_lookup(edit self, neighbor: NodeId, lookup: Lookup, now: Tick) {
   claim still_owes(old self, self, none)
 
   if lookup.wanted == @tree.id {
-    answer = @confirm(lookup.asker, lookup.has_traffic, lookup.asked_at, now)
+    @note_asker(lookup.asker, lookup.has_traffic, now)
+    answer = @packet_for(lookup.asker, :lookup_answer(lookup.asker.since, lookup.asked_at))
     @route_and_follow_up(answer, now)
     return
   }

@@ -76,7 +76,7 @@ test "a node that moves tells its correspondent, until the new address is confir
   expect node.take_packets() == [:notice(true)]
 
   stamp: Tick = if confirms_new_address { 3 } else { 1 }
-  node.receive(parent, from_friend(me, [4], :confirmation(stamp, none)), 5)
+  node.receive(parent, from_friend(me, [4], :confirmation(stamp)), 5)
   node.tick(23)
   expect node.take_lookups().is_empty() == confirms_new_address
 }
@@ -97,13 +97,13 @@ test "a lookup that has strayed from the tree goes no farther" {
 test "the node that's looked up answers" {
   var node = sample_node()
   node.receive(parent, lookup(me, 2), 2)
-  expect node.take_packets() == [:confirmation(0, 1)]
+  expect node.take_packets() == [:lookup_answer(0, 1)]
 }
 
 test "after a bounce, the next packet waits for a lookup" {
   var node = sample_node()
   node.send(friend, id, 2)
-  node.receive(parent, from_friend(me, [1], :confirmation(1, none)), 2)
+  node.receive(parent, from_friend(me, [1], :confirmation(1)), 2)
   node.tick(2)
   expect node.take_packets() == [:traffic(id, [])]
 
@@ -128,7 +128,7 @@ fn after_dead_end(queued_at: [Tick]) -> List<Text> {
     if now == 610 {
       header = Header { recipient: me, destination: at([1]) }
       sender = Card { ..friend_card(), address: at([1, 9]) }
-      node.receive(parent, :packet(Packet { header, sender, body: :confirmation(1, none) }), now)
+      node.receive(parent, :packet(Packet { header, sender, body: :confirmation(1) }), now)
     }
 
     node.tick(now)
@@ -158,7 +158,7 @@ test "a node that moves just after answering a lookup tells the asker" {
   node.receive(parent, lookup(me, 2), 2)
   node.receive(parent, advert([], none, 4, 3), 3)
   node.tick(3)
-  expect node.take_packets() == [:confirmation(0, 1), :notice(false)]
+  expect node.take_packets() == [:lookup_answer(0, 1), :notice(false)]
 }
 
 test "a notice that overtakes the first packet isn't undone by it" {
@@ -184,7 +184,7 @@ test "only a restarted node follows its answer to a lookup with a notice" (has_r
   node.receive(parent, advert([], none, 1, 1), 1)
   node.tick(1)
   node.receive(parent, lookup(me, 2), 2)
-  expect node.take_packets() == [:confirmation(0, 1)]
+  expect node.take_packets() == [:lookup_answer(0, 1)]
 
   node.tick(2)
   expect node.take_packets().any(body => body is :notice(_)) == has_restarted
@@ -195,7 +195,7 @@ test "a stranger's notice is confirmed, but only one about traffic makes it a co
 ) {
   var node = sample_node()
   node.receive(parent, from_friend(me, [1], :notice(has_traffic)), 2)
-  expect node.take_packets() == [:confirmation(0, none)]
+  expect node.take_packets() == [:confirmation(0)]
   expect node.contacts.by_id.has(friend) == has_traffic
 }
 
@@ -302,7 +302,7 @@ test "traffic that can still go on to an old address does" {
 
 test "notices, answers and bounces aren't readdressed" {
   var node = knowing_mover()
-  body: Body = each(:notice(true), :confirmation(1, none), :bounce(child, at([4])))
+  body: Body = each(:notice(true), :confirmation(1), :lookup_answer(1, 1), :bounce(child, at([4])))
   node.receive(parent, from_friend(mover, [1], body), 9)
   expect node.take_actions().is_empty()
 }

@@ -207,9 +207,9 @@ spec fn cleared_by(node: Node, card: Card, asked_at: Tick?) -> NodeId? {
 // The node that's no longer doubted after this message, if any.
 spec fn cleared_by_message(node: Node, message: Message) -> NodeId? {
   match message {
-    :packet(packet) if packet.header.recipient == node.tree.id => {
-      asked_at: Tick? = if packet.body is :confirmation(_, tick) { tick } else { none }
-      cleared_by(node, packet.sender, asked_at)
+    :packet(packet) if packet.header.recipient == node.tree.id => match packet.body {
+      :lookup_answer(_, asked_at) => cleared_by(node, packet.sender, asked_at)
+      else => cleared_by(node, packet.sender, none)
     }
     :lookup(lookup) => cleared_by(node, lookup.asker, none)
     :packet(_) | :advert(_) => none
