@@ -23,7 +23,7 @@ pub spec fn is_older(card: Card, other: Card) -> Bool {
   card.since < other.since or (card.since == other.since and card.moves < other.moves)
 }
 
-pub data Waiting { packet: PacketId, since: Tick }
+data Waiting { packet: PacketId, since: Tick }
 
 fn Waiting.is_overdue(self, now: Tick) -> Bool { now - @since >= patience }
 
@@ -43,8 +43,16 @@ pub data Contact {
   used_at: Tick,
 }
 
+// This is for an observer, such as a test.
+pub fn Contact.queued_packets(self) -> List<PacketId> { @waiting.map(each => each.packet) }
+
+fn Contact.is_idle(self, now: Tick) -> Bool { now - @used_at >= patience }
+
 // What the node has to do for a correspondent.
-pub type Task = send(Waiting, Card) | give_up(PacketId) | notify(Card) | look_up(NodeId)
+pub type Task = serve_queue(NodeId) | notify(Card) | look_up(NodeId)
+
+// How a packet leaves its queue.
+pub type Dequeued = send(PacketId, Card) | give_up(PacketId)
 
 pub type Contacts {
   pub readonly by_id: Map<NodeId, Contact> = Map(),
@@ -56,7 +64,7 @@ pub type Contacts {
     if contact.card is some(card) { card.id == id }
   }
 
-  claim every method except [tick] { keeps_cards(old @by_id, @by_id) }
+  claim every method except [forget_idle] { keeps_cards(old @by_id, @by_id) }
 
 // Nobody is forgotten, and no card is lost or gives way to an older one.
 pub spec fn keeps_cards(before: Map<NodeId, Contact>, after: Map<NodeId, Contact>) -> Bool {
@@ -73,7 +81,7 @@ pub spec fn is_renewed(by_id: Map<NodeId, Contact>, id: NodeId, now: Tick) -> Bo
   by_id.get(id) is some(contact) and contact.used_at == now
 }
 
-spec fn is_ready_to_send(contact: Contact, root: NodeId) -> Bool {
+pub spec fn is_ready_to_send(contact: Contact, root: NodeId) -> Bool {
   not contact.waiting.is_empty()
     and contact.doubted_since is none
     and contact.card?.address.root == root
@@ -91,8 +99,8 @@ pub fn Contacts.keep(edit self, id: NodeId, now: Tick) {
   contact.has_traffic = true
 }
 
-pub fn Contacts.has_traffic_with(self, id: NodeId) -> Bool {
-  @by_id.get(id) is some(contact) and contact.has_traffic
+pub fn Contacts.has_traffic_with(self, id: NodeId, now: Tick) -> Bool {
+  @by_id.get(id) is some(contact) and contact.has_traffic and not contact.is_idle(now)
 }
 
 // A node that has traffic for us is a correspondent from when we answer it, and not just from its
@@ -109,14 +117,33 @@ pub fn Contacts.queue(edit self, recipient: NodeId, packet: PacketId, now: Tick)
   @by_id[recipient].waiting.push_back(Waiting { packet, since: now })
 }
 
-// Takes back a packet that `tick` has just released, unless its time is up.
-pub fn Contacts.put_back(edit self, recipient: NodeId, waiting: Waiting, now: Tick) -> Bool {
-  proved require @by_id.has(recipient)
-  claim result == (now - waiting.since < patience)
+// Takes the first packet from a correspondent's queue, if it can be sent or its time is up. They're
+// taken one at a time, because sending one may put the address in doubt for those behind it.
+pub fn Contacts.dequeue(edit self, id: NodeId, root: NodeId, now: Tick) -> Dequeued? {
+  // A packet is only addressed to the node that it was queued for, and under this node's root. It
+  // isn't sent while that address is in doubt, and isn't given up early.
+  claim if (old @by_id).get(id) is some(contact) and contact.waiting.first() is some(first) {
+    if is_ready_to_send(contact, root) {
+      result is some(:send(packet, card)) and packet == first.packet and contact.card == card
+    } else if now - first.since >= patience {
+      result == :give_up(first.packet)
+    } else {
+      result is none
+    }
+  } else {
+    result is none
+  }
 
-  if waiting.is_overdue(now) { return false }
-  @by_id[recipient].waiting.push_back(waiting)
-  true
+  // However long a packet waited, its recipient is remembered for the full time after it leaves.
+  claim if result is some(:send(_, _)) { is_renewed(@by_id, id, now) }
+
+  edit contact = @by_id.get(id) else return none
+  if not contact.has_packet_due(root, now) { return none }
+
+  packet = (try contact.waiting.pop_front()).packet
+  card = copy contact.usable_card(root) else return :give_up(packet)
+  contact.used_at = now
+  :send(packet, card)
 }
 
 // Records where a correspondent is, and returns whether that's news. This is also the one place
@@ -154,10 +181,6 @@ pub fn Contacts.doubt(edit self, id: NodeId, address: Address, now: Tick) {
   }
 }
 
-pub fn Contacts.is_in_doubt(self, id: NodeId) -> Bool {
-  @by_id.get(id) is some(contact) and contact.doubted_since is not none
-}
-
 pub fn Contacts.owe_notices(edit self) {
   claim every id, _ in old @by_id { @by_id.get(id) is some(contact) and contact.is_owed_notice }
 
@@ -173,23 +196,10 @@ pub fn Contacts.settle_notice(edit self, id: NodeId) {
   contact.is_owed_notice = false
 }
 
-// Returns what's due at a node that's under `root`.
+// Returns what's due at a node that's under `root`, which does that and then calls `forget_idle`.
 pub fn Contacts.tick(edit self, root: NodeId, now: Tick) -> List<Task> {
-  // A packet is only addressed to the node that it was queued for, and under this node's root.
-  // It's never sent to an address that has bounced.
-  claim every task in result {
-    if task is :send(sent, card) {
-      card.address.root == root
-        and (old @by_id).get(card.id) is some(contact)
-        and contact.card == card
-        and contact.doubted_since is none
-        and any waiting in contact.waiting { waiting == sent }
-    }
-  }
-
-  // However long a packet waited, its recipient is remembered for the full time after it leaves.
-  claim every task in result {
-    if task is :send(_, card) { is_renewed(@by_id, card.id, now) }
+  claim every id, contact in old @by_id {
+    if is_ready_to_send(contact, root) { result.has(:serve_queue(id)) }
   }
 
   // A notice that's owed is asked for at once, and again whenever the wait for an answer is over.
@@ -201,42 +211,27 @@ pub fn Contacts.tick(edit self, root: NodeId, now: Tick) -> List<Task> {
     }
   }
 
-  // Only an idle correspondent is forgotten. The others keep their cards, their doubts and what
-  // they're owed, and nothing renews them here but a packet that leaves.
+  // Nothing changes here but the waits for answers.
   claim every id, earlier in old @by_id {
-    if is_recent(earlier, now) or is_ready_to_send(earlier, root) {
-      @by_id.get(id) is some(later)
-        and later.card == earlier.card
-        and later.doubted_since == earlier.doubted_since
-        and later.is_owed_notice == earlier.is_owed_notice
-        and later.used_at == if is_ready_to_send(earlier, root) { now } else { earlier.used_at }
-    } else {
-      not @by_id.has(id)
-    }
+    @by_id.get(id) is some(later) and identical(later, Contact { ..earlier, retry: later.retry })
   }
 
   var tasks = List<Task>()
   for id, edit contact in @by_id {
-    invariant every task in tasks {
-      if task is :send(_, card) {
-        (old @by_id).get(card.id) is some(earlier) and is_ready_to_send(earlier, root)
-      }
-    }
-
-    invariant every other, earlier in old @by_id {
-      if not _rest.has(other) {
-        @by_id.get(other) is some(later)
-          and later.used_at == if is_ready_to_send(earlier, root) { now } else { earlier.used_at }
-      }
-    }
-
-    contact.release_packets(root, now, edit tasks)
+    if contact.has_packet_due(root, now) { tasks.push(:serve_queue(id)) }
     contact.ask(id, root, now, edit tasks)
   }
 
-  // Any packet that waited for one of these is at least as old, so it has just been given up.
-  @by_id.retain((_, contact) => now - contact.used_at < patience)
   tasks
+}
+
+// Any packet that waited for an idle correspondent is at least as old, so it has been given up.
+pub fn Contacts.forget_idle(edit self, now: Tick) {
+  claim every id, earlier in old @by_id {
+    if is_recent(earlier, now) { identical(@by_id.get(id), earlier) } else { not @by_id.has(id) }
+  }
+
+  @by_id.retain((_, contact) => not contact.is_idle(now))
 }
 
 // A correspondent's card, if it's under `root` and isn't in doubt.
@@ -252,25 +247,20 @@ fn Contact.usable_card(self, root: NodeId) -> read Card? {
   }
 }
 
-fn Contact.release_packets(edit self, root: NodeId, now: Tick, edit tasks: List<Task>) {
-  claim @used_at == if is_ready_to_send(old self, root) { now } else { old @used_at }
+fn Contact.has_packet_due(self, root: NodeId, now: Tick) -> Bool {
+  @waiting.first() is some(oldest) and (@usable_card(root) is not none or oldest.is_overdue(now))
+}
 
-  if not @waiting.is_empty() and @usable_card(root) is some(card) {
-    for waiting in @waiting { tasks.push(:send(waiting, card)) }
-    @waiting.clear()
-    @used_at = now
-  }
-
-  while @waiting.first() is some(oldest) and oldest.is_overdue(now) {
-    tasks.push(:give_up(oldest.packet))
-    @waiting.pop_front()
-  }
+// Whether some packet can't be sent at this tick, and will still be waiting after it.
+fn Contact.needs_address(self, root: NodeId, now: Tick) -> Bool {
+  @waiting.last() is some(newest) and @usable_card(root) is none and not newest.is_overdue(now)
 }
 
 // A notice goes straight to the correspondent at first. If that isn't answered, the correspondent
 // may have moved too, so we look it up. A lookup carries our card, and serves as the notice.
+// This comes before the queue is served, so a doubt that arises there leads to a lookup next tick.
 fn Contact.ask(edit self, id: NodeId, root: NodeId, now: Tick, edit tasks: List<Task>) {
-  if not @is_owed_notice and @waiting.is_empty() {
+  if not @is_owed_notice and not @needs_address(root, now) {
     @retry = none
     return
   }

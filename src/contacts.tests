@@ -6,7 +6,29 @@ fn card(branch: u8, since: Tick = 0) -> Card {
   Card { id: friend, address: Address { root, path: [Int(branch)] }, since }
 }
 
-fn queued_at(since: Tick) -> Waiting { Waiting { packet, since } }
+type Deed = send(PacketId, Card) | give_up(PacketId) | notify(Card) | look_up(NodeId)
+
+// Goes through a whole tick as a node under `top` does, and returns what it would do.
+fn Contacts.run_tick(edit self, top: NodeId, now: Tick) -> List<Deed> {
+  var deeds = List<Deed>()
+  for task in @tick(top, now) {
+    match task {
+      :serve_queue(id) => while @dequeue(id, top, now) is some(next) {
+        deeds.push(match next {
+          :send(sent, to) => :send(sent, to)
+          :give_up(late) => :give_up(late)
+        })
+      }
+      :notify(to) => deeds.push(:notify(to))
+      :look_up(id) => deeds.push(:look_up(id))
+    }
+  }
+
+  @forget_idle(now)
+  deeds
+}
+
+fn Contacts.is_in_doubt(self, id: NodeId) -> Bool { @by_id[id].doubted_since is not none }
 
 fn knowing_friend() -> Contacts {
   var contacts = Contacts.new()
@@ -18,18 +40,18 @@ fn knowing_friend() -> Contacts {
 test "a packet waits for a lookup, and leaves once" {
   var contacts = Contacts.new()
   contacts.queue(friend, packet, 0)
-  expect contacts.tick(root, 0) == [:look_up(friend)]
+  expect contacts.run_tick(root, 0) == [:look_up(friend)]
   expect contacts.learn(card(1))
   contacts.settle_notice(friend)
-  expect contacts.tick(root, 1) == [:send(queued_at(0), card(1))]
-  expect contacts.tick(root, 50) == []
+  expect contacts.run_tick(root, 1) == [:send(packet, card(1))]
+  expect contacts.run_tick(root, 50) == []
 }
 
 test "lookups back off, and at last the packet and the correspondent are given up" {
   var contacts = Contacts.new(), lookups = List<Tick>(), given_up = List<Tick>()
   contacts.queue(friend, packet, 0)
   for now in 0..1000 {
-    tasks = contacts.tick(root, now)
+    tasks = contacts.run_tick(root, now)
     if tasks.has(:look_up(friend)) { lookups.push(now) }
     if tasks.has(:give_up(packet)) { given_up.push(now) }
   }
@@ -48,7 +70,7 @@ test "a late card is ignored" {
   expect contacts.learn(card(3, since: 9))
   expect not contacts.learn(card(2, since: 5))
   contacts.queue(friend, packet, 10)
-  expect contacts.tick(root, 10) == [:send(queued_at(10), card(3, since: 9))]
+  expect contacts.run_tick(root, 10) == [:send(packet, card(3, since: 9))]
 }
 
 test "of two cards from one tick, the one after the move wins, and a restart beats both" {
@@ -61,20 +83,37 @@ test "of two cards from one tick, the one after the move wins, and a restart bea
 test "an address under another root isn't used" {
   var contacts = knowing_friend()
   contacts.queue(friend, packet, 0)
-  expect contacts.tick(NodeId(1), 0) == [:look_up(friend)]
+  expect contacts.run_tick(NodeId(1), 0) == [:look_up(friend)]
 }
 
 test "a bounce only casts doubt on the address that it names" {
   var contacts = knowing_friend()
   contacts.doubt(friend, card(2).address, 0)
   contacts.queue(friend, packet, 0)
-  expect contacts.tick(root, 0) == [:send(queued_at(0), card(1))]
+  expect contacts.run_tick(root, 0) == [:send(packet, card(1))]
 
   contacts.doubt(friend, card(1).address, 1)
   contacts.queue(friend, packet, 1)
-  expect contacts.tick(root, 1) == [:look_up(friend)]
+  expect contacts.run_tick(root, 1) == [:look_up(friend)]
   expect not contacts.learn(card(1), asked_at: 1)
-  expect contacts.tick(root, 2) == [:send(queued_at(1), card(1))]
+  expect contacts.run_tick(root, 2) == [:send(packet, card(1))]
+}
+
+test "a doubt stops a queue part way, and the rest keep their order and their deadlines" {
+  var contacts = knowing_friend()
+  for now in 1..=3 { contacts.queue(friend, PacketId(now), now) }
+  expect contacts.dequeue(friend, root, 602) == :send(PacketId(1), card(1))
+
+  contacts.doubt(friend, card(1).address, 602)
+  expect contacts.dequeue(friend, root, 602) == :give_up(PacketId(2))
+  expect contacts.dequeue(friend, root, 602) is none
+  expect contacts.dequeue(friend, root, 603) == :give_up(PacketId(3))
+}
+
+test "traffic with a correspondent is over at the tick on which it's forgotten" {
+  var contacts = Contacts.new()
+  contacts.keep(friend, 0)
+  expect contacts.has_traffic_with(friend, 599) and not contacts.has_traffic_with(friend, 600)
 }
 
 fn doubting_since(tick: Tick) -> Contacts {
@@ -111,17 +150,17 @@ test "the answer to a fresh lookup ends a doubt, even if its card is late" {
 test "a notice is repeated as a lookup until it's confirmed" {
   var contacts = knowing_friend()
   contacts.owe_notices()
-  expect contacts.tick(root, 0) == [:notify(card(1))]
-  expect contacts.tick(root, 19) == []
-  expect contacts.tick(root, 20) == [:look_up(friend)]
+  expect contacts.run_tick(root, 0) == [:notify(card(1))]
+  expect contacts.run_tick(root, 19) == []
+  expect contacts.run_tick(root, 20) == [:look_up(friend)]
   contacts.settle_notice(friend)
-  expect contacts.tick(root, 60) == []
+  expect contacts.run_tick(root, 60) == []
 }
 
 test "a notice follows a correspondent that has moved too" {
   var contacts = knowing_friend()
   contacts.owe_notices()
-  expect contacts.tick(root, 0) == [:notify(card(1))]
+  expect contacts.run_tick(root, 0) == [:notify(card(1))]
   expect contacts.learn(card(2, since: 1))
-  expect contacts.tick(root, 2) == [:notify(card(2, since: 1))]
+  expect contacts.run_tick(root, 2) == [:notify(card(2, since: 1))]
 }

@@ -1,7 +1,10 @@
 // The rules that each node follows. A node sees only its own state and the messages that reach it,
 // and leaves what it wants done in its outbox. It's driven by `send`, `receive` and `tick`.
 import ./address { Address, NodeId, distance }
-import ./contacts { Card, Contacts, PacketId, is_older, is_recent, is_renewed, keeps_cards }
+import ./contacts {
+  Card, Contact, Contacts, PacketId, Task, is_older, is_ready_to_send, is_recent, is_renewed,
+  keeps_cards,
+}
 import ./detours { Detour, find_detour, first_address }
 import ./messages {
   Body, Lookup, Message, Packet, confirmer, is_answer_to_packet, is_passed_on, is_readdressed,
@@ -71,7 +74,9 @@ pub type Node {
   }
 
   // No message, however late, replaces a correspondent's address with an older one.
-  claim every method except [tick] { keeps_cards(old @contacts.by_id, @contacts.by_id) }
+  claim every method except [tick, tend_contacts] {
+    keeps_cards(old @contacts.by_id, @contacts.by_id)
+  }
 
   // Only time makes it forget a message that it has acted on, and not the loss of a neighbor.
   claim every method except [tick, receive_copy] { identical(@receipts, old @receipts) }
@@ -213,27 +218,9 @@ pub fn Node.tick(edit self, now: Tick) {
   claim still_bars(old @receipts, @receipts, now + 1)
 
   @update_position(now)
-  tasks = @contacts.tick(@tree.position.address.root, now)
-  spec released = self
 
-  for task in tasks {
-    invariant learns_only(@tree.id, released, self)
-
-    match task {
-      // This node may itself have dropped the packet ahead, and so found the address dead.
-      :send(waiting, card) => if not @contacts.is_in_doubt(card.id) {
-        @depart(waiting.packet, card, now)
-      } else if not @contacts.put_back(card.id, waiting, now) {
-        @outbox.push(:gave_up(waiting.packet))
-      }
-      :give_up(packet) => @outbox.push(:gave_up(packet))
-      :notify(card) =>
-        @route_and_follow_up(@packet_for(card, :notice(@contacts.has_traffic_with(card.id))), now)
-      :look_up(wanted) => @spread(@lookup_for(wanted, now), none, now)
-    }
-  }
-
-  // These tests only save time, in a mesh that has no retries.
+  // These tests only save time, at the many nodes that have nothing to do.
+  if not @contacts.by_id.is_empty() { @tend_contacts(now) }
   if not @receipts.is_empty() { @receipts.tick(now) }
   if not @retries.is_empty() { @retry(now) }
 }
@@ -268,17 +255,59 @@ fn Node.packet_for(self, card: Card, take body: Body) -> Packet {
   Packet { header: Header { recipient: card.id, destination: card.address }, sender: @card, body }
 }
 
-fn Node.lookup_for(self, wanted: NodeId, now: Tick) -> Lookup {
-  has_traffic = @contacts.has_traffic_with(wanted)
-  Lookup { wanted, asker: Frozen.of(copy @card), asked_at: now, hops: 0, has_traffic }
+// Sends or gives up the packets that are due, asks for addresses, and tells of any move.
+fn Node.tend_contacts(edit self, now: Tick) {
+  claim forgets_only_idle(old self, self, now)
+
+  tasks = @contacts.tick(@tree.position.address.root, now)
+  spec planned = self
+  for at, task in tasks {
+    invariant has_served(tasks[..at], planned, self, now)
+
+    match task {
+      :serve_queue(id) => @serve_queue(id, now)
+      :notify(card) => @notify(card, now)
+      :look_up(wanted) => @look_up(wanted, now)
+    }
+  }
+
+  @contacts.forget_idle(now)
+}
+
+fn Node.notify(edit self, card: Card, now: Tick) {
+  claim changes_only(@tree.id, none, old self, self)
+
+  notice = @packet_for(card, :notice(@contacts.has_traffic_with(card.id, now)))
+  @route_and_follow_up(notice, now)
+}
+
+fn Node.look_up(edit self, wanted: NodeId, now: Tick) {
+  has_traffic = @contacts.has_traffic_with(wanted, now)
+  lookup = Lookup { wanted, asker: Frozen.of(copy @card), asked_at: now, hops: 0, has_traffic }
+  @spread(lookup, none, now)
+}
+
+// If this node itself drops a packet, the bounce comes at once, and stops the rest of the queue.
+fn Node.serve_queue(edit self, id: NodeId, now: Tick) {
+  claim has_served([:serve_queue(id)], old self, self, now)
+
+  loop {
+    invariant identical(@contacts, old @contacts)
+      or has_served([:serve_queue(id)], old self, self, now)
+
+    next = @contacts.dequeue(id, @tree.position.address.root, now) else return
+    match next {
+      :send(packet, card) => @depart(packet, card, now)
+      :give_up(packet) => @outbox.push(:gave_up(packet))
+    }
+  }
 }
 
 fn Node.depart(edit self, packet: PacketId, card: Card, now: Tick) {
   proved require card.address.root == @tree.position.address.root
   proved require card.id == @tree.id or @contacts.by_id.get(card.id)?.card == card
   proved require @contacts.by_id.get(card.id)?.doubted_since is none
-  claim learns_only(@tree.id, old self, self)
-  claim still_owes(old self, self, none)
+  claim changes_only(@tree.id, card.id, old self, self)
 
   @outbox.push(:departed(packet, distance(@tree.position.address, card.address)))
   @route_and_follow_up(@packet_for(card, :traffic(packet, [])), now)
@@ -292,7 +321,7 @@ fn Node.route_and_follow_up(edit self, take packet: Packet, now: Tick) {
   claim sends_one_packet_at_most(message, old self, self)
   claim readdresses_only(message, old self, self)
   claim delivers_or_drops_only(message, old self, self)
-  claim learns_only(given.sender.id, old self, self)
+  claim changes_only(given.sender.id, may_doubt(given), old self, self)
   claim is_noted(message, old self, self, now)
   claim still_doubts(old self, self, cleared_by_message(old self, message))
   claim still_owes(old self, self, confirmer(@card, message))
@@ -338,7 +367,7 @@ fn Node.route_once(edit self, take packet: Packet, now: Tick) -> Packet? {
 
   claim readdresses_only(message, old self, self)
   claim delivers_or_drops_only(message, old self, self)
-  claim learns_only(given.sender.id, old self, self)
+  claim changes_only(given.sender.id, may_doubt(given), old self, self)
   claim is_noted(message, old self, self, now)
   claim still_doubts(old self, self, cleared_by_message(old self, message))
   claim still_owes(old self, self, confirmer(@card, message))
@@ -369,7 +398,7 @@ fn Node.route_once(edit self, take packet: Packet, now: Tick) -> Packet? {
 fn Node.accept(edit self, packet: Packet, now: Tick) -> Packet? {
   proved require packet.header.recipient == @tree.id
   spec message = Message.packet(packet)
-  claim learns_only(packet.sender.id, old self, self)
+  claim changes_only(packet.sender.id, may_doubt(packet), old self, self)
   claim is_noted(message, old self, self, now)
   claim still_doubts(old self, self, cleared_by_message(old self, message))
   claim still_owes(old self, self, confirmer(@card, message))

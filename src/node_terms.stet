@@ -134,12 +134,26 @@ spec fn believes_only_adverts(
   }
 }
 
-// A packet only tells a node where its sender is. One that it bounces to itself has its own card.
-spec fn learns_only(sender: NodeId, before: Node, after: Node) -> Bool {
+// A packet only tells a node about its sender, though it may put one other in doubt. One that the
+// node bounces to itself has its own card.
+spec fn changes_only(sender: NodeId, doubted: NodeId?, before: Node, after: Node) -> Bool {
   every id: NodeId {
-    id == sender
-      or id == before.tree.id
-      or after.contacts.by_id.get(id)?.card == before.contacts.by_id.get(id)?.card
+    id == sender or id == before.tree.id or match before.contacts.by_id.get(id) {
+      none => not after.contacts.by_id.has(id)
+      some(earlier) => after.contacts.by_id.get(id) is some(later)
+        and identical(later, Contact { ..earlier, doubted_since: later.doubted_since })
+        and (later.doubted_since == earlier.doubted_since
+          or (doubted == id and earlier.doubted_since is none))
+    }
+  }
+}
+
+// The node whose address this packet, or its bounce, could put in doubt.
+spec fn may_doubt(packet: Packet) -> NodeId? {
+  match packet.body {
+    :traffic(_, _) => packet.header.recipient
+    :bounce(id, _) => id
+    else => none
   }
 }
 
@@ -221,6 +235,49 @@ spec fn still_doubts(before: Node, after: Node, cleared: NodeId?) -> Bool {
   every id, earlier in before.contacts.by_id {
     if earlier.doubted_since is not none and id != before.tree.id and cleared != id {
       after.contacts.by_id.get(id) is some(later) and later.doubted_since == earlier.doubted_since
+    }
+  }
+}
+
+// Only an idle correspondent is forgotten, and not one whose packet leaves at this tick.
+spec fn forgets_only_idle(before: Node, after: Node, now: Tick) -> Bool {
+  root = before.tree.position.address.root
+  every id, earlier in before.contacts.by_id {
+    if id != before.tree.id {
+      if is_recent(earlier, now) or is_ready_to_send(earlier, root) {
+        after.contacts.by_id.get(id) is some(later) and is_served(earlier, later, root, now)
+      } else {
+        not after.contacts.by_id.has(id)
+      }
+    }
+  }
+}
+
+// A correspondent whose queue is served keeps its card, any doubt and what it's owed. Nothing
+// renews it, or puts it in doubt, but a packet that leaves.
+spec fn is_served(earlier: Contact, later: Contact, root: NodeId, now: Tick) -> Bool {
+  later.card == earlier.card
+    and later.is_owed_notice == earlier.is_owed_notice
+    and if is_ready_to_send(earlier, root) {
+      later.used_at == now
+    } else {
+      later.used_at == earlier.used_at
+        and later.doubted_since == earlier.doubted_since
+        and not is_ready_to_send(later, root)
+    }
+}
+
+// The queues that these tasks name have been served, and no other correspondent has changed.
+spec fn has_served(done: [Task], before: Node, after: Node, now: Tick) -> Bool {
+  root = before.tree.position.address.root
+  every id, earlier in before.contacts.by_id {
+    if id != before.tree.id {
+      after.contacts.by_id.get(id) is some(later)
+        and if done.has(:serve_queue(id)) {
+          is_served(earlier, later, root, now)
+        } else {
+          identical(later, earlier)
+        }
     }
   }
 }

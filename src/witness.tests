@@ -113,9 +113,7 @@ fn Witness.note_queues(edit self, now: Int) {
   var still_queued = Set<PacketId>()
   for slot in @run.nodes {
     some(node) = slot else continue
-    for _, contact in node.contacts.by_id {
-      for waiting in contact.waiting { still_queued.add(waiting.packet) }
-    }
+    for _, contact in node.contacts.by_id { still_queued.extend(contact.queued_packets()) }
   }
 
   gone = @queued.difference(still_queued)
