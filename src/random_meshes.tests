@@ -140,8 +140,8 @@ fn with_restarts(storm: Storm, until: Size, seed: u64) -> Scenario {
   for at in end..until {
     index = if rng.chance(0.5) { 0 } else { rng.below(storm.model.size()) }
     if storm.model.is_up[index] and rng.chance(0.01) {
-      plan.steps.push(Step { line: 0, at, event: :crash(NodeId(index)) })
-      plan.steps.push(Step { line: 0, at, event: :start(NodeId(index)) })
+      plan.steps.push(Step { line: 0, at, event: :change(:crash(NodeId(index))) })
+      plan.steps.push(Step { line: 0, at, event: :change(:start(NodeId(index))) })
     }
   }
 

@@ -2,7 +2,7 @@
 import unicode
 import ./address { Address, NodeId }
 import ./node { Node }
-import ./scenario { Event, Quality }
+import ./scenario { Change, Quality }
 import ./simulation { Entry, Journey, Outcome, RetryLoad, Simulation }
 import ./ticks { Tick }
 
@@ -79,7 +79,7 @@ fn Report.address(self, address: Address) -> Text {
 pub fn Report.line(self, now: Tick, entry: Entry) -> Text? {
   text = match entry {
     :changed(:link(_, _, _) | :cut(_, _)) if now == 0 => return none
-    :changed(event) => "* {@event(event)}"
+    :changed(change) => "* {@change(change)}"
     :moved(id, from, to) => "{@name(id)} moves from {@address(from)} to {@address(to)}"
     :learned(id, card) => "{@name(id)} learns that {@name(card.id)} is at {@address(card.address)}"
     :readdressed(packet, detour) => {
@@ -95,13 +95,12 @@ pub fn Report.line(self, now: Tick, entry: Entry) -> Text? {
   "{"{now}".pad_start(5)}  {text}\n"
 }
 
-fn Report.event(self, event: Event) -> Text {
-  match event {
+fn Report.change(self, change: Change) -> Text {
+  match change {
     :link(a, b, quality) => "{@name(a)} is linked to {@name(b)}{quality_text(quality)}"
     :cut(a, b) => "the link between {@name(a)} and {@name(b)} is cut"
     :crash(id) => "{@name(id)} crashes"
     :start(id) => "{@name(id)} starts again, as its own root"
-    :send(from, to, _) => "{@name(from)} sends to {@name(to)}"
   }
 }
 

@@ -10,14 +10,17 @@ pub type Percent = Int where 0 <= it <= 100
 // up to `retries` times.
 pub data Quality { delay: Period = 1, jitter: Size = 0, loss: Percent = 0, retries: RetryCount = 0 }
 
-pub data Repeat { period: Period, until: Tick }
+// A `send` line's packets leave every `period` ticks, up to the tick `until`.
+pub data Series { period: Period, until: Tick }
 
-pub type Event =
+// A change to the mesh itself.
+pub type Change =
   | link(NodeId, NodeId, Quality)
   | cut(NodeId, NodeId)
   | crash(NodeId)
   | start(NodeId)
-  | send(from: NodeId, to: NodeId, Repeat?)
+
+pub type Event = change(Change) | send(from: NodeId, to: NodeId, Series?)
 
 pub data Step { line: Size, at: Tick, event: Event }
 
@@ -80,14 +83,14 @@ fn Parser.add_step(edit self, at: Tick, words: [Str]) {
   event: Event = match words {
     ["link", a, b, ..] => {
       if not words[3..].has("retries") { @lines_with_default.add(@line) }
-      :link(@node(a), @node(b), @quality(words[3..]))
+      :change(:link(@node(a), @node(b), @quality(words[3..])))
     }
-    ["cut", a, b] => :cut(@node(a), @node(b))
-    ["crash", a] => :crash(@node(a))
-    ["start", a] => :start(@node(a))
+    ["cut", a, b] => :change(:cut(@node(a), @node(b)))
+    ["crash", a] => :change(:crash(@node(a)))
+    ["start", a] => :change(:start(@node(a)))
     ["send", a, b] => :send(@node(a), @node(b), none)
     ["send", a, b, "every", period, "until", until] => {
-      :send(@node(a), @node(b), Repeat { period: @period(period), until: @number(until) })
+      :send(@node(a), @node(b), Series { period: @period(period), until: @number(until) })
     }
     else => fail @mistake("expected {usage(words[0])}")
   }
@@ -98,8 +101,8 @@ fn Parser.add_step(edit self, at: Tick, words: [Str]) {
 fn Parser.apply_default_retries(edit self) {
   retries = @default_retries else return
   for edit step in @steps {
-    if step.event is :link(a, b, quality) and @lines_with_default.has(step.line) {
-      step.event = :link(a, b, Quality { ..quality, retries })
+    if step.event is :change(:link(a, b, quality)) and @lines_with_default.has(step.line) {
+      step.event = :change(:link(a, b, Quality { ..quality, retries }))
     }
   }
 }
@@ -172,14 +175,14 @@ fn Parser.retries(self, word: Str) -> RetryCount {
 fn check_steps(scenario: Scenario) {
   var ever_linked = Set<NodeId>()
   for step in scenario.steps {
-    if step.event is :link(a, b, _) { ever_linked.extend([a, b]) }
+    if step.event is :change(:link(a, b, _)) { ever_linked.extend([a, b]) }
   }
 
   var links = Set<(NodeId, NodeId)>(), down = Set<NodeId>()
   for step in scenario.steps {
     named: List<NodeId> = match step.event {
-      :link(a, b, _) | :cut(a, b) | :send(a, b, _) => [a, b]
-      :crash(a) | :start(a) => [a]
+      :change(:link(a, b, _) | :cut(a, b)) | :send(a, b, _) => [a, b]
+      :change(:crash(a) | :start(a)) => [a]
     }
 
     if named.first_where(id => not ever_linked.has(id)) is some(id) {
@@ -190,14 +193,16 @@ fn check_steps(scenario: Scenario) {
     if step.at > scenario.end { fail step.mistake("this comes after the end") }
 
     match step.event {
-      :link(a, b, _) => links.add((min(a, b), max(a, b)))
-      :cut(a, b) => if not links.swap_remove((min(a, b), max(a, b))) {
+      :change(:link(a, b, _)) => links.add((min(a, b), max(a, b)))
+      :change(:cut(a, b)) => if not links.swap_remove((min(a, b), max(a, b))) {
         fail step.mistake("there's no such link at that tick")
       }
-      :crash(a) => if not down.add(a) { fail step.mistake("that node is already down") }
-      :start(a) => if not down.swap_remove(a) { fail step.mistake("that node is already running") }
-      :send(_, _, repeat) => if repeat is some(series)
-          and not step.at <= series.until <= scenario.end {
+      :change(:crash(a)) => if not down.add(a) { fail step.mistake("that node is already down") }
+      :change(:start(a)) => if not down.swap_remove(a) {
+        fail step.mistake("that node is already running")
+      }
+      :send(_, _, none) => {}
+      :send(_, _, some(series)) => if not step.at <= series.until <= scenario.end {
         fail step.mistake("`until` has to be between the first packet and the end")
       }
     }

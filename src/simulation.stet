@@ -8,7 +8,8 @@ import ./network { Loss, Network, Transit }
 import ./node { Action, Node }
 import ./retries { Label, MessageId, Settings }
 import ./routing { Drop }
-import ./scenario { Event, Quality, Scenario, Step }
+import ./scenario { Change, Quality, Scenario }
+import ./schedule { Schedule }
 import ./ticks { Tick }
 
 // How far a packet had to go when it left its sender.
@@ -36,7 +37,7 @@ pub type Outcome =
   | unfinished
 
 pub type Entry =
-  | changed(Event)
+  | changed(Change)
   | moved(NodeId, from: Address, to: Address)
   | learned(NodeId, Card)
   | readdressed(PacketId, Detour)
@@ -89,22 +90,18 @@ pub type Simulation {
   pub readonly retry_load: RetryLoad = RetryLoad {},
   end: Tick,
   network: Network<Frame>,
-  // A series is put here again for each repeat, and its step keeps the tick of its first packet.
-  schedule: Map<Tick, List<Step>>,
+  schedule: Schedule,
   journeys: Map<PacketId, Journey> = Map(),
   crossings: Map<PacketId, Crossing> = Map(),
   entries: List<Entry> = [],
 }
 
 pub fn Simulation.new(scenario: Scenario) -> Simulation {
-  var schedule = Map<Tick, List<Step>>()
-  for step in scenario.steps { schedule.get_or_insert(step.at, []).push(step) }
-
   Simulation {
     nodes: List<Node?>.filled_by(scenario.names.size, id => Node.new(NodeId(id), 0)),
     end: scenario.end,
     network: Network<Frame>.new(scenario.names.size, scenario.seed),
-    schedule,
+    schedule: Schedule.new(scenario.steps),
   }
 }
 
@@ -112,9 +109,13 @@ pub fn Simulation.is_over(self) -> Bool { @now > @end }
 
 // Runs one tick: the scenario's events, then the messages that arrive, then each node's timers.
 pub fn Simulation.step(edit self) -> List<Entry> {
-  var steps = @schedule.swap_remove(@now) else []
-  steps.sort_by(step => (step.at < @now, step.line))  // Repeats come last.
-  for step in steps { @apply(step) }
+  for step in @schedule.take_due(@now) {
+    match step.event {
+      :change(change) => @apply(change)
+      :send(from, to, _) => @send(from, to)
+    }
+  }
+
   for transit in take @network.take_arrivals(@now) { @arrive(transit) }
   for index in 0..@nodes.size {
     if edit @nodes[index] is some(running) {
@@ -132,10 +133,9 @@ pub fn Simulation.step(edit self) -> List<Entry> {
   replace(edit @entries, [])
 }
 
-fn Simulation.apply(edit self, step: Step) {
-  if step.event is not :send(_, _, _) { @entries.push(:changed(step.event)) }
-
-  match step.event {
+fn Simulation.apply(edit self, change: Change) {
+  @entries.push(:changed(change))
+  match change {
     :link(a, b, quality) => {
       @network.link(a, b, quality)
       if quality.retries > 0 { @has_retries = true }
@@ -148,12 +148,6 @@ fn Simulation.apply(edit self, step: Step) {
       @nodes[Int(id)] = Node.new(id, @now)
       @network.set_up(id, true)
       for other in @network.linked_to(id) { @tell_settings(id, other) }
-    }
-    :send(from, to, repeat) => {
-      @send(from, to)
-      if repeat is some(series) and series.period <= series.until - @now {
-        @schedule.get_or_insert(@now + series.period, []).push(step)
-      }
     }
   }
 }

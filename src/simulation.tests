@@ -105,12 +105,14 @@ test "a packet outlives its sender" {
   expect outcomes("link a b delay 5\nat 30 send a b\nat 42 crash a\nend 50") == ["delivered: a b"]
 }
 
-test "repeated traffic includes its last tick" {
+test "a series includes its last tick" {
   expect outcomes("link a b\nat 10 send a b every 5 until 20\nend 30").size == 3
   expect outcomes("link a b\nat 10 send a b every 5 until 19\nend 30").size == 2
 }
 
-test "packets are numbered by tick, with repeats last, and then by line" (series: List<(u8, u8)>) {
+test "packets are numbered by tick and line, with a series' later ones last" (
+  series: List<(u8, u8)>,
+) {
   var text = "end 20\n", expected = List<(Int, Bool, Int)>()
   for line, (offset, gap) in series {
     (first, period) = (Int(offset) % 8, Int(gap) % 6 + 1)
