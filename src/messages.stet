@@ -29,6 +29,11 @@ pub data Lookup {
 
 pub type Message = advert(Frozen<Advert>) | packet(Packet) | lookup(Lookup)
 
+// The packet's number, if the message is traffic.
+pub fn Message.traffic(self) -> PacketId? {
+  if self is :packet(packet) and packet.body is :traffic(id, _) { id } else { none }
+}
+
 // The same packet, with a lower limit.
 pub spec fn is_passed_on(sent: Packet, received: Packet) -> Bool {
   sent.body == received.body

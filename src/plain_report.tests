@@ -66,7 +66,8 @@ pub fn expected_totals(witness: Witness) -> List<Text> {
   // Of the messages, the log only accounts for traffic.
   load = witness.run.load
   traffic = ends.sum(((journey, outcome)) => transmissions(journey, outcome))
-  others = "{load.adverts} adverts, {load.lookups} lookups, {load.notices} notices and answers"
+  others =
+    "{load.adverts} adverts, {load.lookups} lookups, {load.notices_and_answers} notices and answers"
   lines.push("Messages: {others}, {traffic} traffic")
   if witness.storm.settings.any((_, changes) => changes.any(((_, link)) => link.retries > 0)) {
     lines.append(retry_lines(witness))

@@ -170,7 +170,8 @@ fn expect_all_forgotten(storm: Storm, seed: u64) {
     _ = run.step()
   }
 
-  expect run.load.lookups == load.lookups and run.load.notices == load.notices
+  expect run.load.lookups == load.lookups
+    and run.load.notices_and_answers == load.notices_and_answers
   for slot in run.nodes {
     if slot is some(node) { expect node.retries.is_empty() and node.receipts.is_empty() }
   }

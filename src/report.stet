@@ -1,9 +1,10 @@
 // Puts a simulation into words: a line for each entry, the nodes at the end, and the totals.
 import unicode
 import ./address { Address, NodeId }
+import ./load { RetryLoad }
 import ./node { Node }
 import ./scenario { Change, Quality }
-import ./simulation { Entry, Journey, Outcome, RetryLoad, Simulation }
+import ./simulation { Entry, Journey, Outcome, Simulation }
 import ./ticks { Tick }
 
 table Tally  | label: Str {
@@ -170,7 +171,7 @@ pub fn Report.totals(self, finished: Simulation) -> Text {
   text.add(table_sizes(finished.nodes))
   load = finished.load
   text.add("Messages: {load.adverts} adverts, {load.lookups} lookups, ")
-  text.add("{load.notices} notices and answers, {load.traffic} traffic\n")
+  text.add("{load.notices_and_answers} notices and answers, {load.traffic} traffic\n")
   if finished.has_retries { text.add(@retry_totals(finished.retry_load)) }
   text
 }

@@ -3,6 +3,7 @@
 import ./address { Address, NodeId }
 import ./contacts { Card, PacketId }
 import ./detours { Detour }
+import ./load { Load, RetryLoad }
 import ./messages { Message }
 import ./network { Loss, Network, Transit }
 import ./node { Action, Node }
@@ -42,28 +43,6 @@ pub type Entry =
   | learned(NodeId, Card)
   | readdressed(PacketId, Detour)
   | finished(Journey, Outcome)
-
-// How many times a message of each kind was put on a link, not counting repeats.
-pub data Load { adverts: Int = 0, lookups: Int = 0, notices: Int = 0, traffic: Int = 0 }
-
-fn Load.count(edit self, message: Message) {
-  match message {
-    :advert(_) => @adverts += 1
-    :lookup(_) => @lookups += 1
-    :packet(_) if traffic_in(message) is none => @notices += 1
-    :packet(_) => @traffic += 1
-  }
-}
-
-// What the retries have cost. Repeats and acknowledgments count when they're sent.
-pub data RetryLoad {
-  // The repeats on each link, in both directions. The lower id comes first.
-  repeats: Map<(NodeId, NodeId), Int> = Map(),
-  acknowledgments: Int = 0,
-  discarded: Int = 0,
-  abandoned: Int = 0,
-  most_held: Size = 0,
-}
 
 // What travels on a link.
 type Frame = plain(Message) | labeled(Frozen<Message>, Label) | acknowledgment(MessageId)
@@ -195,7 +174,7 @@ fn Simulation.arrive(edit self, take transit: Transit<Frame>) {
 }
 
 inline fn Simulation.arrive_plain(edit self, from: NodeId, to: NodeId, take message: Message) {
-  traffic = traffic_in(message)
+  traffic = message.traffic()
   if @network.obstacle(from, to) is some(loss) {
     if traffic is some(id) { @finish(id, :lost(loss, to)) }
     return
@@ -215,7 +194,7 @@ fn Simulation.arrive_labeled(edit self, from: NodeId, to: NodeId, message: Messa
   if @running(to).receive_copy(from, message, label, @now) is not :first {
     @retry_load.discarded += 1
     @waste_copy(message, label)
-  } else if traffic_in(message) is some(packet) {
+  } else if message.traffic() is some(packet) {
     if @crossings.swap_remove(packet)?.id != label.id { panic("only one copy is acted on") }
     @journeys[packet].route.push(to)
   }
@@ -247,11 +226,11 @@ fn Simulation.carry_out(edit self, id: NodeId, take action: Action) {
     :transmit(to, message, none) => @transmit(id, to, message)
     :transmit(to, message, some(label)) => {
       @load.count(message)
-      if traffic_in(message) is some(packet) { @crossings[packet] = Crossing { id: label.id, to } }
+      if message.traffic() is some(packet) { @crossings[packet] = Crossing { id: label.id, to } }
       @transmit_labeled(id, to, message, label)
     }
     :repeat(to, message, label) => {
-      @retry_load.repeats.increment((min(id, to), max(id, to)))
+      @retry_load.count_repeat(id, to)
       @transmit_labeled(id, to, message, label)
     }
     :acknowledge(to, message_id) => {
@@ -279,7 +258,7 @@ fn Simulation.carry_out(edit self, id: NodeId, take action: Action) {
 }
 
 inline fn Simulation.transmit(edit self, from: NodeId, to: NodeId, take message: Message) {
-  traffic = traffic_in(message)
+  traffic = message.traffic()
   @load.count(message)
   loss = @network.transmit(Transit { from, to, message: :plain(message) }, @now) else return
   if traffic is some(id) { @finish(id, :lost(loss, to)) }
@@ -303,7 +282,7 @@ fn Simulation.transmit_labeled(
 
 // The packet in a copy, unless an earlier copy has already taken it across.
 fn Simulation.crossing_packet(self, message: Message, label: Label) -> PacketId? {
-  packet = try traffic_in(message)
+  packet = try message.traffic()
   if @crossings.get(packet)?.id == label.id { packet } else { none }
 }
 
@@ -323,8 +302,4 @@ fn Simulation.finish_if_lost(edit self, packet: PacketId) {
 fn Simulation.finish(edit self, id: PacketId, take outcome: Outcome) {
   journey = @journeys.swap_remove(id) else panic("a packet has only one outcome")
   @entries.push(:finished(journey, outcome))
-}
-
-fn traffic_in(message: Message) -> PacketId? {
-  if message is :packet(packet) and packet.body is :traffic(id, _) { id } else { none }
 }
