@@ -1,6 +1,6 @@
 // What the report on a storm has to say, worked out from a checked log without report.stet.
 import ./address { Address }
-import ./simulation { Journey, Outcome }
+import ./journeys { Journey, Outcome }
 import ./witness { Witness }
 
 fn spelled(address: Address) -> Text {

@@ -3,9 +3,10 @@
 import random
 import ./address { Address, NodeId, distance }
 import ./contacts { PacketId }
+import ./journeys { Journey, Outcome }
 import ./node { Node }
 import ./scenario { Scenario, Step }
-import ./simulation { Entry, Journey, Outcome, Simulation }
+import ./simulation { Entry, Simulation }
 import ./storms { Storm, all_hops, end, make_storm, second_wave, settled_by, unreachable }
 
 fn run_until(edit run: Simulation, tick: Int) -> List<Entry> {

@@ -1,10 +1,11 @@
 // Puts a simulation into words: a line for each entry, the nodes at the end, and the totals.
 import unicode
 import ./address { Address, NodeId }
+import ./journeys { Journey, Outcome }
 import ./load { RetryLoad }
 import ./node { Node }
 import ./scenario { Change, Quality }
-import ./simulation { Entry, Journey, Outcome, Simulation }
+import ./simulation { Entry, Simulation }
 import ./ticks { Tick }
 
 table Tally  | label: Str {

@@ -3,10 +3,11 @@
 import ./address { Address, NodeId }
 import ./contacts { Card, PacketId }
 import ./detours { Detour }
+import ./journeys { Journey, Outcome }
 import ./ledger { Ledger }
 import ./node { Node }
 import ./scenario
-import ./simulation { Entry, Journey, Outcome, Simulation }
+import ./simulation { Entry, Simulation }
 import ./storms { Storm, all_hops, end, make_storm, unreachable }
 
 const patience = 600
