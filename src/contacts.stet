@@ -27,7 +27,8 @@ data Waiting { packet: PacketId, since: Tick }
 
 fn Waiting.is_overdue(self, now: Tick) -> Bool { now - @since >= patience }
 
-pub data Retry { at: Tick, wait: Size }
+// When to look a correspondent up again, and the length of the wait that ends then.
+pub data Backoff { at: Tick, wait: Size }
 
 pub data Contact {
   card: Card? = none,
@@ -39,7 +40,7 @@ pub data Contact {
   has_traffic: Bool = false,
   waiting: Deque<Waiting> = Deque(),
   // This is set while a notice or a lookup is unanswered.
-  retry: Retry? = none,
+  backoff: Backoff? = none,
   used_at: Tick,
 }
 
@@ -161,7 +162,7 @@ pub fn Contacts.learn(edit self, card: Card, asked_at: Tick? = none) -> Bool {
 
   is_news = contact.card?.address != card.address
   contact.card = card
-  if is_news { contact.retry = none }  // A notice that went to the old address can go again.
+  if is_news { contact.backoff = none }  // A notice that went to the old address can go again.
   is_news
 }
 
@@ -186,7 +187,7 @@ pub fn Contacts.owe_notices(edit self) {
 
   for _, edit contact in @by_id {
     contact.is_owed_notice = true
-    contact.retry = none
+    contact.backoff = none
   }
 }
 
@@ -204,7 +205,7 @@ pub fn Contacts.tick(edit self, root: NodeId, now: Tick) -> List<Task> {
 
   // A notice that's owed is asked for at once, and again whenever the wait for an answer is over.
   claim every id, contact in old @by_id {
-    if contact.is_owed_notice and (contact.retry is not some(retry) or retry.at <= now) {
+    if contact.is_owed_notice and (contact.backoff is not some(backoff) or backoff.at <= now) {
       any task in result {
         task == :look_up(id) or (task is :notify(card) and card.id == id)
       }
@@ -213,7 +214,8 @@ pub fn Contacts.tick(edit self, root: NodeId, now: Tick) -> List<Task> {
 
   // Nothing changes here but the waits for answers.
   claim every id, earlier in old @by_id {
-    @by_id.get(id) is some(later) and identical(later, Contact { ..earlier, retry: later.retry })
+    @by_id.get(id) is some(later)
+      and identical(later, Contact { ..earlier, backoff: later.backoff })
   }
 
   var tasks = List<Task>()
@@ -261,17 +263,17 @@ fn Contact.needs_address(self, root: NodeId, now: Tick) -> Bool {
 // This comes before the queue is served, so a doubt that arises there leads to a lookup next tick.
 fn Contact.ask(edit self, id: NodeId, root: NodeId, now: Tick, edit tasks: List<Task>) {
   if not @is_owed_notice and not @needs_address(root, now) {
-    @retry = none
+    @backoff = none
     return
   }
 
-  if @retry is some(retry) {
-    if now < retry.at { return }
+  if @backoff is some(backoff) {
+    if now < backoff.at { return }
     tasks.push(:look_up(id))
-    wait = min(2 * retry.wait, longest_wait)
-    @retry = Retry { at: now + wait, wait }
+    wait = min(2 * backoff.wait, longest_wait)
+    @backoff = Backoff { at: now + wait, wait }
   } else {
     tasks.push(if @usable_card(root) is some(card) { :notify(card) } else { :look_up(id) })
-    @retry = Retry { at: now + first_wait, wait: first_wait }
+    @backoff = Backoff { at: now + first_wait, wait: first_wait }
   }
 }

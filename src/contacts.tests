@@ -147,7 +147,7 @@ test "the answer to a fresh lookup ends a doubt, even if its card is late" {
   expect contacts.usable_card(friend, root) == card(2, since: 3)
 }
 
-test "a notice is repeated as a lookup until it's confirmed" {
+test "a notice is followed by lookups until it's confirmed" {
   var contacts = knowing_friend()
   contacts.owe_notices()
   expect contacts.run_tick(root, 0) == [:notify(card(1))]

@@ -56,8 +56,9 @@ pub inline fn Network.transmit(edit self, take transit: Transit<M>, now: Tick) -
   quality = @links[Int(transit.from)].get(transit.to) else return :no_link
   if quality.loss > 0 and @rng.below(100) < quality.loss { return :noise }
 
-  jitter = if quality.jitter > 0 { @rng.between(0, quality.jitter) } else { 0 }
-  @by_arrival.get_or_insert(now + quality.delay + jitter, []).push(transit)
+  link = quality.settings
+  jitter = if link.jitter > 0 { @rng.between(0, link.jitter) } else { 0 }
+  @by_arrival.get_or_insert(now + link.delay + jitter, []).push(transit)
   none
 }
 

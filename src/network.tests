@@ -1,3 +1,5 @@
+import ./retries { Settings }
+
 const a = NodeId(0)
 const b = NodeId(1)
 const c = NodeId(2)
@@ -11,12 +13,12 @@ fn arrivals(quality: Quality) -> List<Int> {
   List.filled_by(6, now => network.take_arrivals(now).size)
 }
 
-expect arrivals(Quality { delay: 3 }) == [0, 0, 0, 1000, 0, 0]
+expect arrivals(Quality { settings: Settings { delay: 3 } }) == [0, 0, 0, 1000, 0, 0]
 expect arrivals(Quality { loss: 100 }).sum() == 0
 expect 700 < arrivals(Quality { loss: 25 }).sum() < 800
 
 test "jitter spreads messages over its whole range" {
-  counts = arrivals(Quality { delay: 2, jitter: 2 })
+  counts = arrivals(Quality { settings: Settings { delay: 2, jitter: 2 } })
   expect counts.sum() == 1000
   expect counts.map(count => count > 0) == [false, false, true, true, true, false]
 }
@@ -36,7 +38,7 @@ test "the shortest path follows each change" {
   var network = Network<Int>.new(4, 1)
   for (from, to) in [(a, b), (b, c), (c, d)] { network.link(from, to, Quality {}) }
   expect network.shortest_hops(a, d) == 3
-  network.link(a, c, Quality { delay: 9 })
+  network.link(a, c, Quality { settings: Settings { delay: 9 } })
   expect network.shortest_hops(a, d) == 2
   network.set_up(c, false)
   expect network.shortest_hops(a, d) is none

@@ -109,8 +109,9 @@ fn Report.change(self, change: Change) -> Text {
 fn quality_text(quality: Quality) -> Text {
   if quality == Quality {} { return "" }
 
-  retries = if quality.retries > 0 { ", retries {quality.retries}" } else { "" }
-  " (delay {quality.delay}, jitter {quality.jitter}, loss {quality.loss}%{retries})"
+  link = quality.settings
+  retries = if link.retries > 0 { ", retries {link.retries}" } else { "" }
+  " (delay {link.delay}, jitter {link.jitter}, loss {quality.loss}%{retries})"
 }
 
 fn Report.outcome(self, journey: Journey, outcome: Outcome) -> Text {

@@ -1,13 +1,14 @@
 // How a node gets a message across a link with retries: it holds the message, and repeats it until
 // the neighbor acknowledges it.
 import ./address { NodeId }
-import ./ticks { Tick }
+import ./ticks { Period, Tick }
 import ./tree { Neighbor }
 
 pub type RetryCount = Int where 0 <= it <= 15
 
-// What a node knows of one of its links.
-pub data Settings { delay: Size, jitter: Size, retries: RetryCount } where delay >= 1
+// What a node knows of one of its links. A message takes `delay` ticks and up to `jitter` more, and
+// its sender may repeat it up to `retries` times.
+pub data Settings { delay: Period = 1, jitter: Size = 0, retries: RetryCount = 0 }
 
 // No two messages share an id. A sender's numbers begin again when it restarts, but `started_at`
 // tells those apart.

@@ -1,14 +1,12 @@
 // Reads the links, traffic and faults to simulate. README.md describes the format.
 import ./address { NodeId }
-import ./retries { RetryCount }
-import ./ticks { Tick }
+import ./retries { RetryCount, Settings }
+import ./ticks { Period, Tick }
 
-pub type Period = Size where it >= 1
 pub type Percent = Int where 0 <= it <= 100
 
-// A message takes `delay` ticks and up to `jitter` more, unless it's lost. Its sender may repeat it
-// up to `retries` times.
-pub data Quality { delay: Period = 1, jitter: Size = 0, loss: Percent = 0, retries: RetryCount = 0 }
+// All that a `link` line gives. The nodes are told the settings, but not the loss.
+pub data Quality { settings: Settings = Settings {}, loss: Percent = 0 }
 
 // A `send` line's packets leave every `period` ticks, up to the tick `until`.
 pub data Series { period: Period, until: Tick }
@@ -102,7 +100,8 @@ fn Parser.apply_default_retries(edit self) {
   retries = @default_retries else return
   for edit step in @steps {
     if step.event is :change(:link(a, b, quality)) and @lines_with_default.has(step.line) {
-      step.event = :change(:link(a, b, Quality { ..quality, retries }))
+      settings = Settings { ..quality.settings, retries }
+      step.event = :change(:link(a, b, Quality { ..quality, settings }))
     }
   }
 }
@@ -130,12 +129,12 @@ fn Parser.quality(self, words: [Str]) -> Quality {
 
     seen.push(option[0])
     match option {
-      ["delay", ticks] => quality.delay = @period(ticks)
-      ["jitter", ticks] => quality.jitter = @number(ticks)
+      ["delay", ticks] => quality.settings.delay = @period(ticks)
+      ["jitter", ticks] => quality.settings.jitter = @number(ticks)
       ["loss", percent] => {
         quality.loss = Percent.of(@number(percent)) else fail @mistake("a loss is at most 100")
       }
-      ["retries", count] => quality.retries = @retries(count)
+      ["retries", count] => quality.settings.retries = @retries(count)
       else => fail @mistake("expected {usage("link")}")
     }
   }

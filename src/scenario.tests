@@ -14,14 +14,11 @@ const sample = """
 test "steps are put in order of time, and then of line" {
   mill = NodeId(0)
   barn = NodeId(1)
+  poor = Quality { settings: Settings { delay: 2, jitter: 3 }, loss: 5 }
   scenario = parse(sample)
   expect scenario.names == ["mill", "barn"] and scenario.end == 40 and scenario.seed == 7
   expect scenario.steps == [
-    Step {
-      line: 3,
-      at: 0,
-      event: :change(:link(mill, barn, Quality { delay: 2, jitter: 3, loss: 5 })),
-    },
+    Step { line: 3, at: 0, event: :change(:link(mill, barn, poor)) },
     Step { line: 9, at: 0, event: :send(mill, barn, none) },
     Step { line: 8, at: 5, event: :send(barn, mill, Series { period: 2, until: 9 }) },
     Step { line: 6, at: 20, event: :change(:crash(barn)) },
@@ -84,7 +81,7 @@ expect parse("retries 0\nretries 0\nend 1") fails Mistake {
 
 fn retries_of_links(text: Str) -> List<Int> {
   parse("{text}\nend 9").steps.filter_map(step => {
-    if step.event is :change(:link(_, _, quality)) { Int(quality.retries) } else { none }
+    if step.event is :change(:link(_, _, quality)) { Int(quality.settings.retries) } else { none }
   })
 }
 

@@ -8,8 +8,8 @@ import ./load { Load, RetryLoad }
 import ./messages { Message }
 import ./network { Network, Transit }
 import ./node { Action, Node }
-import ./retries { Label, MessageId, Settings }
-import ./scenario { Change, Quality, Scenario }
+import ./retries { Label, MessageId }
+import ./scenario { Change, Scenario }
 import ./schedule { Schedule }
 import ./ticks { Tick }
 
@@ -82,7 +82,7 @@ fn Simulation.apply(edit self, change: Change) {
   match change {
     :link(a, b, quality) => {
       @network.link(a, b, quality)
-      if quality.retries > 0 { @has_retries = true }
+      if quality.settings.retries > 0 { @has_retries = true }
       @tell_settings(a, b)
       @tell_settings(b, a)
     }
@@ -97,10 +97,8 @@ fn Simulation.apply(edit self, change: Change) {
 }
 
 fn Simulation.tell_settings(edit self, id: NodeId, other: NodeId) {
-  Quality { delay, jitter, retries, .. } = @network.quality(id, other)
-  if edit @nodes[Int(id)] is some(running) {
-    running.set_link(other, Settings { delay, jitter, retries })
-  }
+  settings = @network.quality(id, other).settings
+  if edit @nodes[Int(id)] is some(running) { running.set_link(other, settings) }
 }
 
 fn Simulation.crash(edit self, id: NodeId) {
