@@ -190,9 +190,12 @@ fn free_branch(neighbors: Map<NodeId, Neighbor>) -> Branch {
   branch
 }
 
-// Whether following a neighbor is sure not to close a loop. A descendant only has beats that came
-// through us, and is deeper than we were, so it never passes. A dead root sends no new beats, so
-// its tree can't grow back once it starts to fall apart. This is the feasibility rule of Babel.
+// Whether a neighbor is sure not to descend from any address that we've held since we started. Such
+// a descendant only has beats that came through us, and is deeper than we were, so it never passes.
+// A restart loses the ranks, so a descendant from before it can pass.
+//
+// A dead root sends no new beats, so its tree can't grow back once it starts to fall apart. This is
+// the feasibility rule of Babel.
 fn Tree.is_feasible(self, position: Position) -> Bool {
   rank = @ranks.get(position.address.root) else return true
   position.beat > rank.beat

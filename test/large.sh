@@ -1,6 +1,5 @@
 #!/bin/sh
-# Runs large meshes through the built program, $PROGRAM. In each, the root crashes between two
-# rounds of traffic, so every node renumbers and every correspondent has to be found again.
+# Runs large meshes and heavy traffic through the built program, $PROGRAM.
 set -eu
 
 expect_lines() {
@@ -11,7 +10,8 @@ expect_lines() {
   done
 }
 
-# A square grid, in which 20 nodes each send to one on the far side.
+# A square grid, in which 20 nodes each send to one on the far side. The root crashes between two
+# rounds of traffic, so every node renumbers and every correspondent has to be found again.
 grid() {
   awk -v side="$1" 'BEGIN {
     count = side * side
