@@ -1,4 +1,4 @@
-fn at(path: [Branch]) -> Address { Address { root: NodeId(0), path: copy path } }
+import ./samples { at }
 
 expect at([2]).child(1) == at([2, 1])
 expect distance(at([]), at([])) == 0

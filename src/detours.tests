@@ -1,25 +1,14 @@
-import ./address { Branch }
-import ./tree { Advert, Position }
+import ./samples { at, tree_among }
 import ./ticks { Tick }
 
 const me = NodeId(5)
 const friend = NodeId(8)
 const stranger = NodeId(99)
 
-fn at(path: [Branch], root: Size = 0) -> Address { Address { root: NodeId(root), path: copy path } }
 fn card(address: Address, since: Tick = 0) -> Card { Card { id: friend, address, since } }
 
 // We're at 0.1, below the root. A side link leads to node 3, which is another root.
-fn sample_tree() -> Tree {
-  var tree = Tree.new(me)
-  for root in [0, 3] {
-    position = Frozen.of(Position { address: at([], root), parent: none, beat: 0 })
-    tree.hear(NodeId(root), Advert { stamp: 0, position, branches: Map.of_pairs([(me, 1)]) }, 0)
-  }
-
-  _ = tree.tick(0)
-  tree
-}
+fn sample_tree() -> Tree { tree_among(me, [(0, at([])), (3, at([], root: 3))]) }
 
 fn holding(held: Card) -> Contacts {
   var contacts = Contacts.new()

@@ -7,8 +7,8 @@ import ./contacts { Card, PacketId }
 import ./messages { Body, Message, Packet }
 import ./node { Node }
 import ./routing { Header }
+import ./samples { advert_from }
 import ./ticks { Tick }
-import ./tree { Advert, Position }
 
 const root = NodeId(0)
 const me = NodeId(1)
@@ -108,8 +108,8 @@ fn Pair.expect_true_readdressing(edit self) {
 }
 
 fn Pair.advert(self) -> Message {
-  position = Frozen.of(Position { address: Address { root }, parent: none, beat: @now })
-  :advert(Frozen.of(Advert { stamp: @now, position, branches: @branches }))
+  offers = [(me, @branches[me]), (friend, @branches[friend])]
+  :advert(Frozen.of(advert_from(Address { root }, offers, beat: @now, stamp: @now)))
 }
 
 fn Pair.step(edit self, is_busy: Bool) {

@@ -1,5 +1,5 @@
 import ./address { Branch }
-import ./tree { Position }
+import ./samples { advert_from, at }
 
 const parent = NodeId(0)
 const me = NodeId(5)
@@ -8,12 +8,10 @@ const sibling = NodeId(7)
 const friend = NodeId(8)
 const id = PacketId(1)
 
-fn at(path: [Branch]) -> Address { Address { root: parent, path: copy path } }
 fn friend_card() -> Card { Card { id: friend, address: at([3]), since: 0 } }
 
 fn advert(path: [Branch], above: NodeId?, offer: Branch, now: Tick) -> Message {
-  position = Frozen.of(Position { address: at(path), parent: above, beat: now })
-  :advert(Frozen.of(Advert { stamp: now, position, branches: Map.of_pairs([(me, offer)]) }))
+  :advert(Frozen.of(advert_from(at(path), [(me, offer)], above, beat: now, stamp: now)))
 }
 
 // A node at 0.1, with a child at 0.1.2 and a side link to 0.2.

@@ -1,23 +1,12 @@
-import ./address { Branch }
-import ./tree { Advert, Position }
+import ./samples { at, tree_among }
 
 const me = NodeId(5)
 const stranger = NodeId(99)
 
-fn at(path: [Branch], root: Size = 0) -> Address { Address { root: NodeId(root), path: copy path } }
-
 // We're at 0.1.1. Node 1 is our parent and 6 our child. Side links lead to 7, and to 8, which is
 // under another root.
 fn sample_tree() -> Tree {
-  var tree = Tree.new(me)
-  neighbors = [(1, at([1])), (6, at([1, 1, 2])), (7, at([2, 3])), (8, at([2, 3, 4], root: 3))]
-  for (id, address) in neighbors {
-    position = Frozen.of(Position { address, parent: none, beat: 0 })
-    tree.hear(NodeId(id), Advert { stamp: 0, position, branches: Map.of_pairs([(me, 1)]) }, 0)
-  }
-
-  _ = tree.tick(0)
-  tree
+  tree_among(me, [(1, at([1])), (6, at([1, 1, 2])), (7, at([2, 3])), (8, at([2, 3, 4], root: 3))])
 }
 
 fn route(destination: Address, recipient: NodeId = stranger, limit: Size? = none) -> Decision {

@@ -1,18 +1,13 @@
+import ./samples { advert_from, at }
+
 const me = NodeId(5)
 
 // An advert from a neighbor at `path` under `root`, which offers us branch 7.
 fn advert(root: Size, path: [Branch], beat: Tick = 0, stamp: Tick = 0) -> Advert {
-  address = Address { root: NodeId(root), path: copy path }
-  Advert {
-    stamp,
-    position: Frozen.of(Position { address, parent: none, beat }),
-    branches: Map.of_pairs([(me, 7)]),
-  }
+  advert_from(at(path, root), [(me, 7)], none, beat, stamp)
 }
 
-fn Tree.is_at(self, root: Size, path: [Branch]) -> Bool {
-  @position.address == Address { root: NodeId(root), path: copy path }
-}
+fn Tree.is_at(self, root: Size, path: [Branch]) -> Bool { @position.address == at(path, root) }
 
 // A node that has joined root 0 at 0.1.7, below node 1.
 fn joined() -> Tree {
@@ -29,7 +24,7 @@ test "a node appends the branch number that its parent offers" {
 test "a node stays a root beside a worse root, or a neighbor that hasn't heard it" {
   var tree = Tree.new(me)
   tree.hear(NodeId(6), advert(6, []), 0)
-  tree.hear(NodeId(0), Advert { ..advert(0, []), branches: Map() }, 0)
+  tree.hear(NodeId(0), advert_from(at([]), []), 0)
   _ = tree.tick(0)
   expect tree.is_at(5, [])
 }
@@ -80,8 +75,7 @@ test "a node follows the heir to its own old address" {
 test "a restarted node can tell its old child, but not a deeper descendant" {
   var tree = Tree.new(me)
   parent = each(me, NodeId(8))
-  position = Position { address: Address { root: NodeId(0), path: [1, 2, 2] }, parent, beat: 50 }
-  tree.hear(NodeId(9), Advert { ..advert(0, []), position: Frozen.of(position) }, 60)
+  tree.hear(NodeId(9), advert_from(at([1, 2, 2]), [(me, 7)], parent, beat: 50), 60)
   _ = tree.tick(60)
   expect tree.is_at(5, []) == (parent == me)
 }
