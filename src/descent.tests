@@ -2,6 +2,7 @@
 // tick. Unlike a node, it never forgets, and it takes no advert's word for anything.
 import random
 import ./address { NodeId }
+import ./runs { run_to_end }
 import ./scenario
 import ./simulation { Simulation }
 import ./storms { make_storm }
@@ -70,7 +71,7 @@ test "nor does one in a storm" (seed: u64) {
 // Following only other nodes' descendants isn't enough, if word of each old root can try every
 // path.
 test "a large cluster that's cut off doesn't keep chasing the roots that it has lost" {
-  var rng = random.new(each(1, 2, 3)), text = "end 2500\n", last_move = 0
+  var rng = random.new(each(1, 2, 3)), text = "end 2500\n"
   for n in 0..40 { text.add("at 600 link n{n} n{n + 1}\n") }
   for n in 1..40 {
     for _ in 0..2 {
@@ -78,12 +79,6 @@ test "a large cluster that's cut off doesn't keep chasing the roots that it has 
     }
   }
 
-  var run = Simulation.new(scenario.parse("{text}at 650 cut n39 n40"))
-  while not run.is_over() {
-    now = run.now
-    if run.step().any(entry => entry is :moved(_, _, _)) { last_move = now }
-  }
-
   // A silence of 40 ticks, and then time for word to cross the cluster and come back.
-  expect last_move <= 650 + 40 + 2 * 4 * 60
+  expect run_to_end("{text}at 650 cut n39 n40").moves().all(at => at <= 650 + 40 + 2 * 4 * 60)
 }

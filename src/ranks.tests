@@ -1,5 +1,4 @@
-import ./scenario
-import ./simulation { Simulation }
+import ./runs { run_to_end }
 
 test "ranks are like a Map, with one entry for each root" (changes: List<(u8, Rank)>) {
   var ranks = Ranks.new(), model = Map<NodeId, Rank>()
@@ -21,9 +20,7 @@ test "in a grid, a node has a rank for each branch of its address and one more, 
     if n < 90 { text.add("link n{n} n{n + 10}\n") }
   }
 
-  var run = Simulation.new(scenario.parse(text))
-  while not run.is_over() { _ = run.step() }
-  for slot in run.nodes {
+  for slot in run_to_end(text).ended.nodes {
     some(node) = slot else panic("it's up")
     expect node.tree.ranks.entries.size <= node.tree.position.address.depth() + 1
   }

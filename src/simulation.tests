@@ -1,23 +1,19 @@
+import ./runs { run_to_end }
+
 // Runs a scenario, and says how each packet ended and which way it went, in the order of sending.
 fn outcomes(text: Str) -> List<Text> {
-  plan = scenario.parse(text)
-  var simulation = Simulation.new(plan), finished = List<(PacketId, Text)>()
-  while not simulation.is_over() {
-    for entry in simulation.step() {
-      :finished(journey, outcome) = entry else continue
-      word = match outcome {
-        :dropped(reason, _) => "{reason.name}"
-        :lost(loss, _) => "{loss.name}"
-        :lost_after(tries, _) => "lost at {simulation.now - 1} after {tries}"
-        else => "{outcome}"
-      }
-
-      route = journey.route.map(id => plan.names[Int(id)][..]).join(" ")
-      finished.push((journey.id, "{word}: {route}"))
+  run = run_to_end(text)
+  run.endings().map(ending => {
+    word = match ending.outcome {
+      :dropped(reason, _) => "{reason.name}"
+      :lost(loss, _) => "{loss.name}"
+      :lost_after(tries, _) => "lost at {ending.at} after {tries}"
+      else => "{ending.outcome}"
     }
-  }
 
-  finished.sorted_by(pair => pair.0).map(pair => pair.1)
+    route = ending.journey.route.map(id => run.names[Int(id)][..]).join(" ")
+    "{word}: {route}"
+  })
 }
 
 const fork = "link r a\nlink r b\nlink a c\nlink b d\n"
@@ -120,21 +116,14 @@ test "packets are numbered by tick and line, with a series' later ones last" (
     for tick in first..=20 by period { expected.push((tick, tick > first, line)) }
   }
 
-  plan = scenario.parse(text)
-  var simulation = Simulation.new(plan), recipients = List<(PacketId, Text)>()
-  while not simulation.is_over() {
-    for entry in simulation.step() {
-      :finished(journey, _) = entry else continue
-      recipients.push((journey.id, plan.names[Int(journey.to)]))
-    }
-  }
-
-  expect recipients.sorted().map(pair => pair.1) == expected.sorted().map(sent => "n{sent.2}")
+  run = run_to_end(text)
+  recipients = run.endings().map(ending => run.names[Int(ending.journey.to)])
+  expect recipients == expected.sorted().map(sent => "n{sent.2}")
 }
 
 // At tick 23, r starts, answers c's lookup and then moves. Its notice overtakes that answer.
 test "a node that moves on the tick that it starts isn't taken to have moved back" {
-  plan = scenario.parse("""
+  run = run_to_end("""
     at 20 link top r
     link r c
     at 22 send c r
@@ -143,20 +132,15 @@ test "a node that moves on the tick that it starts isn't taken to have moved bac
     at 23 start r
     end 60
     """)
-  var simulation = Simulation.new(plan), heard = List<Address>()
-  while not simulation.is_over() {
-    for entry in simulation.step() {
-      if entry is :learned(_, card) and card.id == NodeId(1) { heard.push(card.address) }
-    }
-  }
+  heard = run.log.filter_map(seen => {
+    if seen.entry is :learned(_, card) and card.id == NodeId(1) { card.address } else { none }
+  })
 
   expect heard == [Address { root: NodeId(0), path: [1] }]
 }
 
 fn correspondents_at_end(text: Str) -> Int {
-  var simulation = Simulation.new(scenario.parse(text))
-  while not simulation.is_over() { _ = simulation.step() }
-  simulation.nodes.filter_map(slot => slot?.contacts.by_id.size).sum()
+  run_to_end(text).ended.nodes.filter_map(slot => slot?.contacts.by_id.size).sum()
 }
 
 test "two nodes that keep moving forget each other once their traffic stops" {
@@ -179,14 +163,7 @@ test "two restarted nodes don't trade notices forever over a slow link" {
   expect correspondents_at_end(text) == 0
 }
 
-fn move_count(text: Str) -> Int {
-  var simulation = Simulation.new(scenario.parse(text)), moves = 0
-  while not simulation.is_over() {
-    moves += simulation.step().count(entry => entry is :moved(_, _, _))
-  }
-
-  moves
-}
+fn move_count(text: Str) -> Int { run_to_end(text).moves().size }
 
 // While the link is fast, one advert overtakes five others, which keep arriving after it.
 test "a neighbor whose adverts arrive out of order isn't taken for dead" {

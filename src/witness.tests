@@ -6,13 +6,12 @@ import ./detours { Detour }
 import ./journeys { Journey, Outcome }
 import ./ledger { Ledger }
 import ./node { Node }
+import ./runs { Sighting }
 import ./scenario
 import ./simulation { Entry, Simulation }
 import ./storms { Storm, all_hops, end, make_storm, unreachable }
 
 const patience = 600
-
-pub data Sighting { at: Int, entry: Entry }
 
 // A readdressing, with its node's own address and the ones that it had learned by that moment.
 data Turn { at: Int, detour: Detour, own: Address, known: Map<NodeId, Address> }
