@@ -63,7 +63,7 @@ test "no node follows its descendant, however late it hears of an old root" (see
   expect_no_descendant_followed(brief_visit(seed))
 }
 
-test "nor does one in a storm" (seed: u64) {
+test "no node follows its descendant in a storm with slow links" (seed: u64) {
   set_time_limit(120s)
   expect_no_descendant_followed(make_storm(seed, has_slow_links: true).text)
 }

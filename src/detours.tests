@@ -27,7 +27,7 @@ test "a packet is readdressed to where its recipient is, even if that's beyond i
   expect new_address(holding(card(at([2, 2, 2])))) == at([2, 2, 2])
 }
 
-test "only the recipient's own address will do" {
+test "a packet is only readdressed to its own recipient's address" {
   var contacts = holding(Card { ..card(at([2])), id: stranger })
   expect new_address(contacts) is none
 
@@ -50,7 +50,7 @@ test "an address that's in doubt isn't used" {
   expect new_address(contacts) is none
 }
 
-test "some neighbor has to be nearer the address" {
+test "a packet is only readdressed if some neighbor is nearer the new address" {
   expect new_address(holding(card(at([1, 3])))) is none
   expect new_address(holding(card(at([1])))) is none
 }

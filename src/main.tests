@@ -214,12 +214,12 @@ test "a storm's printed moves, refusals, paths and totals are true" (seed: u64) 
   with_tool(() => { _ = checked_storm_report(seed) })
 }
 
-test "so are those of a storm with retries" (seed: u64) with scenarios {
+test "the report on a storm with retries is true" (seed: u64) with scenarios {
   set_time_limit(120s)
   with_tool(() => { _ = checked_storm_report(seed, has_retries: true) })
 }
 
-test "so are those of a storm with a refusal, and a delivery that had no path" with scenarios {
+test "the report on a storm with a refusal and a pathless delivery is true" with scenarios {
   with_tool(() => {
     full = checked_storm_report(16)
     expect full.contains(" is refused ") and full.contains("(shortest none")

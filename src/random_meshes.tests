@@ -83,12 +83,12 @@ test "after any storm, the mesh settles and every connected pair can talk" (seed
   expect_recovery(make_storm(seed))
 }
 
-test "the same holds with retries" (seed: u64) {
+test "after a storm with retries, the mesh settles and every connected pair can talk" (seed: u64) {
   set_time_limit(120s)
   expect_recovery(make_storm(seed, has_retries: true))
 }
 
-test "the same holds after a storm with slow links" (seed: u64) {
+test "after a storm with slow links, the mesh settles and connected pairs can talk" (seed: u64) {
   set_time_limit(120s)
   expect_recovery(make_storm(seed, has_slow_links: true))
 }
@@ -154,7 +154,7 @@ test "however often nodes move, they forget each other once traffic stops" (seed
   expect_all_forgotten(make_storm(seed), seed)
 }
 
-test "and they forget all that they kept for retries" (seed: u64) {
+test "once traffic stops, nodes forget each other and all that they kept for retries" (seed: u64) {
   set_time_limit(120s)
   expect_all_forgotten(make_storm(seed, has_retries: true), seed)
 }

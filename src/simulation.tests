@@ -85,7 +85,7 @@ test "a sender whose packet waited long still tells the recipient of a move" {
   expect outcomes(text) == ["delivered: a r b", "delivered: b r c a"]
 }
 
-test "each way of not arriving" {
+test "each way of not arriving has its own outcome" {
   known = "link a b\nat 10 send a b\n"
   expect outcomes("{known}at 20 cut a b\nat 20 send a b\nend 30")[1] == "no_link: a"
   expect outcomes("{known}at 20 send a b\nat 21 cut a b\nend 30")[1] == "no_link: a"
@@ -255,7 +255,7 @@ test "two nodes with different old addresses don't pass a packet back and forth 
   ]
 }
 
-test "a sender outside such a circle gets its bounce, and finds the recipient" {
+test "the sender of a packet that circles old addresses gets its bounce, and finds the recipient" {
   traffic = "link r s\nat 20 send s g\nat 200 send s g every 20 until 220\n"
   expect outcomes("{crossed_cards}{traffic}end 250")[3..]
     == ["dead_end: s r y r x r y", "delivered: s r g"]

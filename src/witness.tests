@@ -303,7 +303,7 @@ test "all that's recorded during a storm is true, and no move is left out" (seed
   _ = watch(make_storm(seed))
 }
 
-test "so is all that's recorded with retries, and no node acts twice on a message" (seed: u64) {
+test "all that's recorded in a storm with retries is true, and no node acts twice" (seed: u64) {
   set_time_limit(120s)
   _ = watch(make_storm(seed, has_retries: true))
 }
