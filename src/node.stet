@@ -380,8 +380,7 @@ fn Node.route_once(edit self, take packet: Packet, now: Tick) -> Packet? {
       none
     }
     :drop(reason) => {
-      // Only traffic is readdressed or bounced. If a notice or an answer is lost, the asker asks
-      // again.
+      // Only traffic is readdressed or bounced. A node that gets no answer asks again.
       :traffic(id, taken) = packet.body else return none
       if find_detour(@tree, @contacts, packet.header, taken) is some(detour) {
         @outbox.push(:readdressed(id, detour))
