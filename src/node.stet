@@ -328,11 +328,13 @@ fn Node.route_and_follow_up(edit self, take packet: Packet, now: Tick) {
 
   next = @route_once(packet, now) else return
 
-  // These steps show that the second packet ends no doubt: either it's for another node, or this
-  // node wrote it. The prover takes ten times as long to find that for itself.
+  // The second packet ends no doubt, since either it's for another node or this node wrote it.
+  // The proof holds without these two steps, but takes more than twice as long.
   spec between = self
   prove cleared_by_message(between, :packet(next)) is none or next.sender.id == @tree.id
   _ = @route_once(next, now)
+
+  // So the doubts are as the first packet left them.
   prove still_doubts(between, self, none)
 }
 
